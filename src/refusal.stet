@@ -1,0 +1,9 @@
+// Why a request was refused. README.md explains each reason.
+
+pub type Reason = unknown | syntax | exists | kind | full
+
+pub data Refusal { reason: Reason, detail: Text }
+
+pub fn Refusal.new(reason: Reason, detail: Str) -> Refusal { Refusal { reason, detail } }
+
+pub fn Refusal.line(self) -> Text { "ERR {@reason.name} {@detail}" }
