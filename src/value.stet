@@ -20,6 +20,38 @@ pub fn Value.kind(self) -> Kind {
   }
 }
 
+// ## Blending and scaling
+
+pub type TwoPlaces = Decimal(2)
+pub type Percent = TwoPlaces where 0 <= it <= 100
+
+const whole = 10_000  // 100%, in a Percent's units.
+
+// Moves `share` of the way from one color to the other, in sRGB.
+pub fn blend(from: Color, to: Color, share: Percent) -> Color {
+  Color {
+    red: blend_channel(from.red, to.red, share),
+    green: blend_channel(from.green, to.green, share),
+    blue: blend_channel(from.blue, to.blue, share),
+  }
+}
+
+fn blend_channel(from: u8, to: u8, share: Percent) -> u8 {
+  claim min(from, to) <= result <= max(from, to)
+  claim if share == 0 { result == from }
+  claim if share == 100 { result == to }
+
+  u8((Int(from) * (whole - share.units) + Int(to) * share.units + whole / 2) / whole)
+}
+
+// Returns none if the result would be out of range.
+pub fn Length.scaled(self, factor: Amount) -> Length? {
+  amount = try @amount.mul(factor, :half_up)
+  Length { amount: try Amount.of(amount), unit: @unit }
+}
+
+// ## Reading and writing
+
 // Reads CSS such as `#fa0`, `#ffaa00`, `16px` or `-0.02em`.
 pub fn parse(word: Str) -> Value? {
   if word.starts_with("#") { :color(try parse_color(word)) } else { :size(try parse_length(word)) }
@@ -33,8 +65,13 @@ fn parse_color(word: Str) -> Color? {
 
 fn parse_length(word: Str) -> Length? {
   unit = try Unit.all.first_where(unit => word.ends_with(unit.name))
-  amount = try FourPlaces.read(word.trim_suffix(unit.name))
-  Length { amount: try Amount.of(amount), unit }
+  Length { amount: try parse_amount(word.trim_suffix(unit.name)), unit }
+}
+
+pub fn parse_amount(word: Str) -> Amount? { Amount.of(try FourPlaces.read(word)) }
+
+pub fn parse_percent(word: Str) -> Percent? {
+  Percent.of(try TwoPlaces.read(try word.strip_suffix("%")))
 }
 
 pub fn Color.css(self) -> Text { "#{@red.hex(2)}{@green.hex(2)}{@blue.hex(2)}" }
