@@ -20,7 +20,7 @@ test "confirmed edits survive a power failure" {
 
     power_loss()
     start([])
-    expect send("after", "SHOW") == "OK 2\ngap 8px\nink #111111"
+    expect send("after", "SHOW") == "OK 2\ngap 8px 8px\nink #111111 #111111"
   })
 }
 

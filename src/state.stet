@@ -1,14 +1,12 @@
-// The saved state.
+// The sheet and what it resolves to. Every edit goes through `State.apply`, on a draft that's
+// discarded if the edit is refused.
 import server/saved_state
 import server/store
-import ./name { Name }
+import ./palette { Palette }
 import ./protocol { Step }
-import ./refusal { Refusal }
-import ./value { Value }
+import ./sheet { Sheet }
 
-const max_tokens = 5_000
-
-pub type State { pub readonly tokens: store.Table<Name, Value> = store.Table() }
+pub type State { pub readonly sheet: Sheet = Sheet() }
 
 pub State is store.Tables
 
@@ -18,10 +16,11 @@ pub State is saved_state.Stored {
 
 pub const database = saved_state.Database<State>.new()
 
+pub fn State.new() -> State { State {} }
+
 pub fn State.apply(edit self, step: Step) {
-  :add_token(kind, name, value) = step
-  if @tokens.has(name) { fail Refusal(:exists, "{name} is taken") }
-  if @tokens.size() >= max_tokens { fail Refusal(:full, "there can be {max_tokens} values") }
-  if value.kind() != kind { fail Refusal(:kind, "{name} has to be a {kind.name}") }
-  @tokens.insert(name, value)
+  @sheet.apply(step)
+  _ = @palette()
 }
+
+pub fn State.palette(self) -> Palette { palette.resolve(@sheet.tokens.all().to_map()) }

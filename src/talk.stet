@@ -4,6 +4,7 @@ import net
 import server/listener
 import server/rules
 import ./protocol
+import ./queries
 import ./refusal { Refusal }
 import ./state { database }
 
@@ -45,14 +46,8 @@ fn respond(line: Str) -> Text {
       database.change(rules.no_caller(), (state, _) => state.apply(step))
       "OK"
     }
-    :show => listing(database.state().tokens.all().map(row => "{row.key()} {row.value().css()}"))
+    :query(query) => queries.run(database.state(), query)
   }
-}
-
-fn listing(lines: [Text]) -> Text {
-  var reply = "OK {lines.size}"
-  for line in lines { reply.add("\n{line}") }
-  reply
 }
 
 fn unsaved_reply(failure: error.Error) -> Text {
