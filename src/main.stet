@@ -6,6 +6,7 @@ import net
 import system
 import tasks
 import server/listener
+import server/rules
 import server/saved_state
 import ./state { database }
 import ./talk
@@ -32,6 +33,7 @@ fn main() {
   options = cli.read<Options>("workbench")
   folder: Path = options.data?.path() else "data"
   with saved_state.Store = database.open_in(folder) {
+    database.change(rules.no_caller(), (state, _) => state.resolve_themes())
     database.upkeep().run(() => serve(options.listen))
   }
 }

@@ -17,21 +17,24 @@ test "confirmed edits survive a power failure" {
   with_server(() => {
     expect send("before", "COLOR ink #111") == "OK"
     expect send("before", "SIZE gap 8px") == "OK"
+    expect send("before", "THEME dark base") == "OK"
+    expect send("before", "SET dark ink #eee") == "OK"
 
     power_loss()
     start([])
-    expect send("after", "SHOW") == "OK 2\ngap 8px 8px\nink #111111 #111111"
+    expect send("after", "SHOW dark") == "OK 2\ngap 8px base 8px\nink #eeeeee dark #eeeeee"
   })
 }
 
 test "a refusal keeps the connection, but a line that isn't a command closes it" {
   with_server(() => {
-    expect send("ann", "COLOR ink 8px\r\n\nSHOW") == "ERR kind ink has to be a color\nOK 0"
+    expect send("ann", "COLOR ink 8px\r\n\nSHOW base")
+      == "ERR kind base: ink has to be a color\nOK 0"
 
     reply = write_bytes("ann", "HELLO\nCOLOR ink #111\n", 1s)
     expect reply.bytes() == "ERR unknown that isn't a command\n"
     expect reply.is_closed()
-    expect send("bo", "SHOW") == "OK 0"
+    expect send("bo", "SHOW base") == "OK 0"
   })
 }
 
@@ -39,7 +42,7 @@ test "an edit that can't be saved isn't seen" {
   with_server(() => {
     set_disk_fault(:full)
     expect send("ann", "COLOR ink #111") == "ERR unsaved the edit wasn't saved"
-    expect send("bo", "SHOW") == "OK 0"
+    expect send("bo", "SHOW base") == "OK 0"
 
     set_disk_fault(:ok)
     expect send("ann", "COLOR ink #111") == "OK"
@@ -55,7 +58,7 @@ test "when two editors add the same name at once, only one succeeds" {
 
 test "a shutdown doesn't wait for an idle client" {
   with_server(() => {
-    expect send("ann", "SHOW") == "OK 0"
+    expect send("ann", "SHOW base") == "OK 0"
     since = checkpoint()
     send_sigterm()
     expect since.exit_codes() == [0]

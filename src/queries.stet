@@ -1,12 +1,14 @@
 // The commands that only read.
 import ./expression
+import ./name { Name }
 import ./protocol { Query }
 import ./state { State }
 
 // Returns the reply.
 pub fn run(state: State, query: Query) -> Text {
   match query {
-    :show => listing(show(state))
+    :show(theme_name) => listing(show(state, theme_name))
+    :themes => listing(state.sheet.themes.map((_, theme) => theme.lineage.first_items(2).join(" ")))
   }
 }
 
@@ -16,12 +18,12 @@ fn listing(lines: [Text]) -> Text {
   reply
 }
 
-fn show(state: State) -> List<Text> {
-  palette = state.palette()
+fn show(state: State, theme_name: Name) -> List<Text> {
+  (theme, palette) = (state.sheet.theme(theme_name), state.palette(theme_name))
   lines = state.sheet.tokens.all().map(row => {
     token = row.value()
-    definition = expression.write(token.definition, id => state.sheet.name_of(id))
-    "{token.name} {palette.values[row.key()].css()} {definition}"
+    definition = expression.write(token.definition_in(theme), id => state.sheet.name_of(id))
+    "{token.name} {palette.values[row.key()].css()} {token.source_in(theme)} {definition}"
   })
 
   lines.sorted()

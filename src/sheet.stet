@@ -5,15 +5,22 @@ import ./expression { Definition, Expression, TokenId }
 import ./name { Name }
 import ./protocol { Step }
 import ./refusal { Refusal }
+import ./theme { Theme }
 import ./token { Token }
 import ./value { Kind }
 
+// These quotas bound the time that an edit takes, since it resolves every token in every theme.
 const max_tokens = 5_000
+const max_themes = 100
+const max_overrides = 20_000
 
 pub type Sheet {
   pub readonly tokens: store.Table<TokenId, Token> = store.Table(),
   pub readonly ids: store.Table<Name, TokenId> = store.Table(),
   next_id: TokenId = 0,
+
+  // In the order that they were added, so each comes after its parent.
+  pub readonly themes: Map<Name, Theme> = Map.of_pairs([(theme.base, Theme.base())]),
 }
 
 pub Sheet is store.Tables
@@ -23,10 +30,9 @@ pub fn Sheet.new() -> Sheet { Sheet {} }
 pub fn Sheet.apply(edit self, step: Step) {
   match step {
     :add_token(kind, name, expression) => @add_token(kind, name, expression)
-    :set(name, expression) => {
-      definition = @bind(expression)
-      @edit_token(@id_of(name), token => { token.definition = definition })
-    }
+    :set(theme_name, name, expression) => @set(theme_name, name, expression)
+    :inherit(theme_name, name) => @inherit(theme_name, name)
+    :add_theme(name, parent) => @add_theme(name, parent)
   }
 }
 
@@ -56,5 +62,38 @@ fn Sheet.add_token(edit self, kind: Kind, name: Name, given: Expression<Name>) {
   id = @next_id
   @next_id += 1
   @ids.insert(name, id)
-  @tokens.insert(id, Token { name, kind, definition: @bind(given) })
+  @tokens.insert(id, Token { name, kind, base: @bind(given) })
+}
+
+fn Sheet.set(edit self, theme_name: Name, name: Name, given: Expression<Name>) {
+  _ = @theme(theme_name)
+  (id, definition) = (@id_of(name), @bind(given))
+  @edit_token(id, token => token.define(theme_name, definition))
+}
+
+fn Sheet.inherit(edit self, theme_name: Name, name: Name) {
+  _ = @theme(theme_name)
+  @edit_token(@id_of(name), token => {
+    if token.overrides.swap_remove(theme_name) is none {
+      fail Refusal(:missing, "{theme_name} doesn't override {name}")
+    }
+  })
+}
+
+pub fn Sheet.check_override_quota(self) {
+  if @tokens.all().map(row => row.value().overrides.size).sum() > max_overrides {
+    fail Refusal(:full, "there can be {max_overrides} overrides")
+  }
+}
+
+// ## Themes
+
+pub fn no_such_theme(name: Name) -> Refusal { Refusal(:missing, "no theme is called {name}") }
+
+pub fn Sheet.theme(self, name: Name) -> Theme { @themes.get(name) else fail no_such_theme(name) }
+
+fn Sheet.add_theme(edit self, name: Name, parent: Name) {
+  if @themes.has(name) { fail Refusal(:exists, "{name} is taken") }
+  if @themes.size >= max_themes { fail Refusal(:full, "there can be {max_themes} themes") }
+  @themes[name] = @theme(parent).child(name)
 }

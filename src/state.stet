@@ -2,11 +2,17 @@
 // discarded if the edit is refused.
 import server/saved_state
 import server/store
+import ./name { Name }
 import ./palette { Palette }
 import ./protocol { Step }
 import ./sheet { Sheet }
 
-pub type State { pub readonly sheet: Sheet = Sheet() }
+pub type State {
+  pub readonly sheet: Sheet = Sheet(),
+
+  // Each theme's palette. They follow from the sheet, so they're worked out again at startup.
+  palettes: store.Table<Name, Frozen<Palette>, store.Unsaved> = store.Table(),
+}
 
 pub State is store.Tables
 
@@ -16,11 +22,26 @@ pub State is saved_state.Stored {
 
 pub const database = saved_state.Database<State>.new()
 
-pub fn State.new() -> State { State {} }
+pub fn State.new() -> State {
+  var state = State {}
+  state.resolve_themes() catch _ { panic("an empty sheet resolves") }
+  state
+}
 
 pub fn State.apply(edit self, step: Step) {
   @sheet.apply(step)
-  _ = @palette()
+  @sheet.check_override_quota()
+  @resolve_themes()
 }
 
-pub fn State.palette(self) -> Palette { palette.resolve(@sheet.tokens.all().to_map()) }
+// A parent is resolved before its children, so a refusal names the theme where the trouble starts.
+pub fn State.resolve_themes(edit self) {
+  tokens = @sheet.tokens.all().to_map()
+  for name, theme in @sheet.themes {
+    @palettes.put(name, Frozen.of(palette.resolve(tokens, theme)))
+  }
+}
+
+pub fn State.palette(self, theme_name: Name) -> Frozen<Palette> {
+  @palettes.get(theme_name) else fail sheet.no_such_theme(theme_name)
+}

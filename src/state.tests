@@ -8,28 +8,28 @@ test "an edit reaches every value that's built on it" {
     "SIZE gap 8px",
     "SIZE gutter scale(gap, 1.5)",
   ])
-  expect send(edit state, "SET ink #00f") == "OK"
-  expect send(edit state, "SET gap 1rem") == "OK"
-  expect send(edit state, "SHOW") == """
+  expect send(edit state, "SET base ink #00f") == "OK"
+  expect send(edit state, "SET base gap 1rem") == "OK"
+  expect send(edit state, "SHOW base") == """
     OK 5
-    caption #6666ff muted
-    gap 1rem 1rem
-    gutter 1.5rem scale(gap, 1.5)
-    ink #0000ff #0000ff
-    muted #6666ff blend(ink, #ffffff, 40%)
+    caption #6666ff base muted
+    gap 1rem base 1rem
+    gutter 1.5rem base scale(gap, 1.5)
+    ink #0000ff base #0000ff
+    muted #6666ff base blend(ink, #ffffff, 40%)
     """
 }
 
 test "a value can be set to refer to one that was added after it" {
-  var state = state_after(["SIZE a 1px", "SIZE b 2px", "SET a scale(b, 2)"])
-  expect send(edit state, "SHOW") == "OK 2\na 4px scale(b, 2)\nb 2px 2px"
+  var state = state_after(["SIZE a 1px", "SIZE b 2px", "SET base a scale(b, 2)"])
+  expect send(edit state, "SHOW base") == "OK 2\na 4px base scale(b, 2)\nb 2px base 2px"
 }
 
 test "a circular reference is refused, even if it has no weight" {
   var state = state_after(["COLOR a #000", "COLOR b a", "COLOR c b"])
-  expect send(edit state, "SET a c") == "ERR cycle a -> c -> b -> a"
-  expect send(edit state, "SET a blend(#fff, b, 0%)") == "ERR cycle a -> b -> a"
-  expect send(edit state, "COLOR d d") == "ERR cycle d -> d"
+  expect send(edit state, "SET base a c") == "ERR cycle base: a -> c -> b -> a"
+  expect send(edit state, "SET base a blend(#fff, b, 0%)") == "ERR cycle base: a -> b -> a"
+  expect send(edit state, "COLOR d d") == "ERR cycle base: d -> d"
 }
 
 test "a refused edit is told why" {
@@ -40,13 +40,69 @@ test "a refused edit is told why" {
     ("COLOR 2tone #000", "syntax expected a name"),
     ("COLOR red", "syntax expected a name, a color or a size"),
     ("SIZE ink 1px", "exists ink is taken"),
-    ("SET inc #000", "missing no value is called inc"),
-    ("SET ink paper", "missing no value is called paper"),
-    ("SET ink gap", "kind ink has to be a color"),
-    ("SET ink blend(gap, #000, 5%)", "kind ink blends a size"),
-    ("SET gap scale(#000, 2)", "kind gap scales a color"),
-    ("SET gap 1001px", "range wide is out of range"),
+    ("THEME base base", "exists base is taken"),
+    ("THEME dark dark", "missing no theme is called dark"),
+    ("SHOW dark", "missing no theme is called dark"),
+    ("SET dark ink #000", "missing no theme is called dark"),
+    ("INHERIT base ink", "missing base doesn't override ink"),
+    ("SET base inc #000", "missing no value is called inc"),
+    ("SET base ink paper", "missing no value is called paper"),
+    ("SET base ink gap", "kind base: ink has to be a color"),
+    ("SET base ink blend(gap, #000, 5%)", "kind base: ink blends a size"),
+    ("SET base gap scale(#000, 2)", "kind base: gap scales a color"),
+    ("SET base gap 1001px", "range base: wide is out of range"),
   ] {
     expect send(edit state, line) == "ERR {reply}"
   }
+}
+
+// ## Themes
+
+fn with_themes() -> State {
+  state_after([
+    "SIZE gap 8px",
+    "SIZE gutter scale(gap, 2)",
+    "THEME sports base",
+    "THEME live sports",
+    "THEME opinion base",
+  ])
+}
+
+test "a theme takes the nearest definition, and works it out with its own values" {
+  var state = with_themes()
+  expect send(edit state, "THEMES") == "OK 4\nbase\nsports base\nlive sports\nopinion base"
+  expect send(edit state, "SET sports gap 4px") == "OK"
+  expect send(edit state, "SHOW live") == "OK 2\ngap 4px sports 4px\ngutter 8px base scale(gap, 2)"
+  expect send(edit state, "SHOW opinion").starts_with("OK 2\ngap 8px base 8px\ngutter 16px")
+
+  expect send(edit state, "SET live gap 2px") == "OK"
+  expect send(edit state, "SHOW live").starts_with("OK 2\ngap 2px live 2px\ngutter 4px")
+
+  expect send(edit state, "INHERIT live gap") == "OK"
+  expect send(edit state, "INHERIT sports gap") == "OK"
+  expect send(edit state, "SHOW live") == send(edit state, "SHOW base")
+}
+
+test "a cycle that only a descendant would have is refused, with that theme named" {
+  var state = with_themes()
+  expect send(edit state, "SET live gutter 1px") == "OK"
+  expect send(edit state, "SET sports gap gutter") == "ERR cycle sports: gap -> gutter -> gap"
+  expect send(edit state, "SET live gap gutter") == "OK"
+  expect send(edit state, "INHERIT live gutter") == "ERR cycle live: gap -> gutter -> gap"
+
+  expect send(edit state, "SET base gutter 3px") == "OK"
+  expect send(edit state, "INHERIT live gutter") == "OK"
+  expect send(edit state, "SET base gutter gap") == "ERR cycle live: gap -> gutter -> gap"
+}
+
+test "two themes can refer in opposite directions" {
+  var state = with_themes()
+  expect send(edit state, "SET opinion gutter 6px") == "OK"
+  expect send(edit state, "SET opinion gap gutter") == "OK"
+  expect send(edit state, "SHOW opinion") == "OK 2\ngap 6px opinion gutter\ngutter 6px opinion 6px"
+}
+
+test "a value has the same kind in every theme" {
+  var state = with_themes()
+  expect send(edit state, "SET live gap #000") == "ERR kind live: gap has to be a size"
 }

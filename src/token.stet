@@ -1,6 +1,25 @@
-// A token is one named color or size.
+// A token is one named color or size, with its definitions in all of the themes.
 import ./expression { Definition }
 import ./name { Name }
+import ./theme { Theme }
 import ./value { Kind }
 
-pub data Token { name: Name, kind: Kind, definition: Definition }
+pub data Token {
+  name: Name,
+  kind: Kind,
+  base: Definition,
+  overrides: Map<Name, Definition> = Map(),  // By the name of a theme other than base.
+}
+
+// Returns the theme whose definition applies: the nearest in the lineage that has one.
+pub fn Token.source_in(self, viewed: Theme) -> read Name {
+  viewed.lineage.first_where(name => @overrides.has(name)) else theme.base
+}
+
+pub fn Token.definition_in(self, viewed: Theme) -> read Definition {
+  @overrides.get(@source_in(viewed)) else @base
+}
+
+pub fn Token.define(edit self, theme_name: Name, take definition: Definition) {
+  if theme_name == theme.base { @base = definition } else { @overrides[theme_name] = definition }
+}
