@@ -56,6 +56,19 @@ test "when two editors add the same name at once, only one succeeds" {
   })
 }
 
+test "when two edits are each readable but clash together, only one is accepted" {
+  with_server(() => {
+    for line in ["COLOR ink #000", "COLOR paper #fff", "PAIR ink paper"] {
+      expect send("ann", line) == "OK"
+    }
+
+    edits = [("ann", "SET base ink #666"), ("bo", "SET base paper #999")]
+    replies = simulate(only: [], () => tasks.map(edits, ((who, line)) => send(who, line)))
+    expect replies.sorted()
+      == ["ERR contrast base: ink #666666 on paper #999999 is 2.01, and needs 4.50", "OK"]
+  })
+}
+
 test "a shutdown doesn't wait for an idle client" {
   with_server(() => {
     expect send("ann", "SHOW base") == "OK 0"

@@ -1,4 +1,5 @@
 // Parses a line into a request. README.md lists the commands.
+import ./contrast
 import ./expression { Expression }
 import ./name { Name }
 import ./refusal { Refusal }
@@ -6,22 +7,26 @@ import ./value { Kind }
 
 pub type Request = change(Step) | query(Query)
 
-pub type Query = show(theme: Name) | themes
+pub type Query = show(theme: Name) | themes | pairs
 
 pub type Step =
   | add_token(kind: Kind, name: Name, expression: Expression<Name>)
   | set(theme: Name, name: Name, expression: Expression<Name>)
   | inherit(theme: Name, name: Name)
   | add_theme(name: Name, parent: Name)
+  | pair(text: Name, background: Name, minimum: contrast.Minimum)
+  | unpair(text: Name, background: Name)
 
 table usage(command: Str) -> Str? {
-  "COLOR" or "SIZE" => "name expression"
-  "SET"             => "theme name expression"
-  "INHERIT"         => "theme name"
-  "THEME"           => "name parent"
-  "SHOW"            => "theme"
-  "THEMES"          => "nothing"
-  else              => none
+  "COLOR" or "SIZE"   => "name expression"
+  "SET"               => "theme name expression"
+  "INHERIT"           => "theme name"
+  "THEME"             => "name parent"
+  "PAIR"              => "text background [ratio]"
+  "UNPAIR"            => "text background"
+  "SHOW"              => "theme"
+  "THEMES" or "PAIRS" => "nothing"
+  else                => none
 }
 
 pub fn parse(line: Str) -> Request {
@@ -29,6 +34,7 @@ pub fn parse(line: Str) -> Request {
   match words {
     ["SHOW", theme] => :query(:show(parse_name(theme)))
     ["THEMES"] => :query(:themes)
+    ["PAIRS"] => :query(:pairs)
     else => :change(parse_step(words))
   }
 }
@@ -41,6 +47,11 @@ fn parse_step(words: [Str]) -> Step {
       :set(parse_name(theme), parse_name(name), parse_expression(words[3..]))
     ["INHERIT", theme, name] => :inherit(parse_name(theme), parse_name(name))
     ["THEME", name, parent] => :add_theme(parse_name(name), parse_name(parent))
+    ["PAIR", text, background] =>
+      :pair(parse_name(text), parse_name(background), contrast.default_minimum)
+    ["PAIR", text, background, minimum] =>
+      :pair(parse_name(text), parse_name(background), parse_minimum(minimum))
+    ["UNPAIR", text, background] => :unpair(parse_name(text), parse_name(background))
     [command, ..] if usage(command) is some(arguments) =>
       fail Refusal(:syntax, "{command} takes {arguments}")
     else => fail Refusal(:unknown, "that isn't a command")
@@ -48,5 +59,9 @@ fn parse_step(words: [Str]) -> Step {
 }
 
 fn parse_name(word: Str) -> Name { Name.of(word) else fail Refusal(:syntax, "expected a name") }
+
+fn parse_minimum(word: Str) -> contrast.Minimum {
+  contrast.parse_minimum(word) else fail Refusal(:syntax, "expected a ratio from 3 to 21")
+}
 
 fn parse_expression(words: [Str]) -> Expression<Name> { expression.parse(words.join(" ")) }

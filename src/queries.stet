@@ -9,6 +9,7 @@ pub fn run(state: State, query: Query) -> Text {
   match query {
     :show(theme_name) => listing(show(state, theme_name))
     :themes => listing(state.sheet.themes.map((_, theme) => theme.lineage.first_items(2).join(" ")))
+    :pairs => listing(pairs(state))
   }
 }
 
@@ -24,6 +25,14 @@ fn show(state: State, theme_name: Name) -> List<Text> {
     token = row.value()
     definition = expression.write(token.definition_in(theme), id => state.sheet.name_of(id))
     "{token.name} {palette.values[row.key()].css()} {token.source_in(theme)} {definition}"
+  })
+
+  lines.sorted()
+}
+
+fn pairs(state: State) -> List<Text> {
+  lines = state.sheet.pairs.all().values().map(pair => {
+    "{state.sheet.name_of(pair.text)} {state.sheet.name_of(pair.background)} {pair.minimum}"
   })
 
   lines.sorted()

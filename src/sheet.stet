@@ -1,22 +1,25 @@
 // What the editors have written. A step here checks only its own names and the quotas. Whether the
 // sheet resolves is for state.stet to check, once the edit is complete.
 import server/store
+import ./contrast
 import ./expression { Definition, Expression, TokenId }
 import ./name { Name }
 import ./protocol { Step }
 import ./refusal { Refusal }
 import ./theme { Theme }
-import ./token { Token }
+import ./token { Pair, Token }
 import ./value { Kind }
 
 // These quotas bound the time that an edit takes, since it resolves every token in every theme.
 const max_tokens = 5_000
 const max_themes = 100
 const max_overrides = 20_000
+const max_pairs = 5_000
 
 pub type Sheet {
   pub readonly tokens: store.Table<TokenId, Token> = store.Table(),
   pub readonly ids: store.Table<Name, TokenId> = store.Table(),
+  pub readonly pairs: store.Table<(TokenId, TokenId), Pair> = store.Table(),
   next_id: TokenId = 0,
 
   // In the order that they were added, so each comes after its parent.
@@ -33,6 +36,8 @@ pub fn Sheet.apply(edit self, step: Step) {
     :set(theme_name, name, expression) => @set(theme_name, name, expression)
     :inherit(theme_name, name) => @inherit(theme_name, name)
     :add_theme(name, parent) => @add_theme(name, parent)
+    :pair(text, background, minimum) => @pair(text, background, minimum)
+    :unpair(text, background) => @unpair(text, background)
   }
 }
 
@@ -96,4 +101,27 @@ fn Sheet.add_theme(edit self, name: Name, parent: Name) {
   if @themes.has(name) { fail Refusal(:exists, "{name} is taken") }
   if @themes.size >= max_themes { fail Refusal(:full, "there can be {max_themes} themes") }
   @themes[name] = @theme(parent).child(name)
+}
+
+// ## Pairs
+
+fn Sheet.color_id(self, name: Name) -> TokenId {
+  id = @id_of(name)
+  if @tokens.read(id, token => token.kind) != :color { fail Refusal(:kind, "{name} isn't a color") }
+  id
+}
+
+fn Sheet.pair(edit self, text_name: Name, background_name: Name, minimum: contrast.Minimum) {
+  (text, background) = (@color_id(text_name), @color_id(background_name))
+  @pairs.put((text, background), Pair { text, background, minimum })
+  if @pairs.size() > max_pairs { fail Refusal(:full, "there can be {max_pairs} pairs") }
+}
+
+fn Sheet.unpair(edit self, text: Name, background: Name) {
+  key = (@id_of(text), @id_of(background))
+  if not @pairs.has(key) {
+    fail Refusal(:missing, "{text} on {background} isn't a pair")
+  }
+
+  @pairs.remove(key)
 }

@@ -36,9 +36,9 @@ pub fn State.apply(edit self, step: Step) {
 
 // A parent is resolved before its children, so a refusal names the theme where the trouble starts.
 pub fn State.resolve_themes(edit self) {
-  tokens = @sheet.tokens.all().to_map()
+  (tokens, pairs) = (@sheet.tokens.all().to_map(), @sheet.pairs.all().values())
   for name, theme in @sheet.themes {
-    @palettes.put(name, Frozen.of(palette.resolve(tokens, theme)))
+    @palettes.put(name, Frozen.of(palette.resolve(tokens, pairs, theme)))
   }
 }
 

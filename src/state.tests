@@ -40,6 +40,10 @@ test "a refused edit is told why" {
     ("COLOR 2tone #000", "syntax expected a name"),
     ("COLOR red", "syntax expected a name, a color or a size"),
     ("SIZE ink 1px", "exists ink is taken"),
+    ("PAIR ink gap", "kind gap isn't a color"),
+    ("PAIR ink ink 2.99", "syntax expected a ratio from 3 to 21"),
+    ("PAIR ink ink 3", "contrast base: ink #000000 on ink #000000 is 1.00, and needs 3.00"),
+    ("UNPAIR ink ink", "missing ink on ink isn't a pair"),
     ("THEME base base", "exists base is taken"),
     ("THEME dark dark", "missing no theme is called dark"),
     ("SHOW dark", "missing no theme is called dark"),
@@ -105,4 +109,45 @@ test "two themes can refer in opposite directions" {
 test "a value has the same kind in every theme" {
   var state = with_themes()
   expect send(edit state, "SET live gap #000") == "ERR kind live: gap has to be a size"
+}
+
+// ## Contrast
+
+fn with_pair() -> State {
+  state_after([
+    "COLOR brand #000",
+    "COLOR ink brand",
+    "COLOR paper #fff",
+    "PAIR ink paper",
+    "THEME opinion base",
+    "SET opinion paper #fed",
+  ])
+}
+
+test "an edit to base that makes text unreadable in another theme is refused, with it named" {
+  var state = with_pair()
+  expect send(edit state, "SET base brand #767676")
+    == "ERR contrast opinion: ink #767676 on paper #ffeedd is 4.00, and needs 4.50"
+  expect send(edit state, "INHERIT opinion paper") == "OK"
+  expect send(edit state, "SET base brand #767676") == "OK"
+  expect send(edit state, "SET base brand #777").starts_with("ERR contrast base:")
+}
+
+test "dropping an override is checked like any other edit" {
+  var state = with_pair()
+  expect send(edit state, "SET opinion ink #000") == "OK"
+  expect send(edit state, "SET base brand #767676") == "OK"
+  expect send(edit state, "INHERIT opinion ink").starts_with("ERR contrast opinion:")
+}
+
+test "a pair's ratio can be changed, to one that every theme meets" {
+  var state = with_pair()
+  expect send(edit state, "PAIR ink paper 21").starts_with("ERR contrast opinion:")
+  expect send(edit state, "PAIRS") == "OK 1\nink paper 4.50"
+  expect send(edit state, "INHERIT opinion paper") == "OK"
+  expect send(edit state, "PAIR ink paper 21") == "OK"
+  expect send(edit state, "PAIRS") == "OK 1\nink paper 21.00"
+
+  expect send(edit state, "UNPAIR ink paper") == "OK"
+  expect send(edit state, "SET base ink paper") == "OK"
 }

@@ -1,5 +1,6 @@
 // A token is one named color or size, with its definitions in all of the themes.
-import ./expression { Definition }
+import ./contrast
+import ./expression { Definition, TokenId }
 import ./name { Name }
 import ./theme { Theme }
 import ./value { Kind }
@@ -10,6 +11,9 @@ pub data Token {
   base: Definition,
   overrides: Map<Name, Definition> = Map(),  // By the name of a theme other than base.
 }
+
+// Two colors that are used together, and so have to contrast in every theme.
+pub data Pair { text: TokenId, background: TokenId, minimum: contrast.Minimum }
 
 // Returns the theme whose definition applies: the nearest in the lineage that has one.
 pub fn Token.source_in(self, viewed: Theme) -> read Name {
