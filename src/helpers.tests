@@ -14,8 +14,8 @@ pub fn send(edit state: State, line: Str) -> Text {
 fn respond(edit state: State, line: Str) -> Text {
   match protocol.parse(line) {
     :query(query) => queries.run(state, query)
-    :change(step) => {
-      state.apply(step)
+    :change(steps) => {
+      state.apply(steps)
       "OK"
     }
   }

@@ -38,6 +38,29 @@ test "a refusal keeps the connection, but a line that isn't a command closes it"
   })
 }
 
+test "an edit that's refused partway changes nothing" {
+  with_server(() => {
+    expect send("ann", "COLOR ink #000; THEME dark base") == "OK"
+    expect send("ann", "SET base ink #111; THEME sports base; SET dark ink ink")
+      == "ERR cycle dark: ink -> ink"
+    expect send("ann", "SHOW base") == "OK 1\nink #000000 base #000000"
+    expect send("ann", "THEMES") == "OK 2\nbase\ndark base"
+  })
+}
+
+// This runs many times, with a crash, a power loss or a bad disk at each write and sync in turn.
+test "whatever fails, an edit is kept whole or not at all, and a confirmed one is kept" {
+  with_server(() => {
+    expect send("ann", "COLOR ink #000; COLOR paper #fff; PAIR ink paper") == "OK"
+    reply = simulate(() => send("ann", "SET base ink #fff; SET base paper #000"))
+
+    listing = send("bo", "SHOW base")
+    was_saved = listing == "OK 2\nink #ffffff base #ffffff\npaper #000000 base #000000"
+    was_dropped = listing == "OK 2\nink #000000 base #000000\npaper #ffffff base #ffffff"
+    expect was_saved or (was_dropped and reply != "OK")
+  })
+}
+
 test "an edit that can't be saved isn't seen" {
   with_server(() => {
     set_disk_fault(:full)

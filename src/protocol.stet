@@ -5,7 +5,10 @@ import ./name { Name }
 import ./refusal { Refusal }
 import ./value { Kind }
 
-pub type Request = change(Step) | query(Query)
+const max_steps = 1_000
+
+// The steps of a change are accepted or refused together.
+pub type Request = change(List<Step>) | query(Query)
 
 pub type Query = show(theme: Name) | themes | pairs
 
@@ -24,19 +27,28 @@ table usage(command: Str) -> Str? {
   "THEME"             => "name parent"
   "PAIR"              => "text background [ratio]"
   "UNPAIR"            => "text background"
-  "SHOW"              => "theme"
-  "THEMES" or "PAIRS" => "nothing"
+  "SHOW"              => "a theme, on a line of its own"
+  "THEMES" or "PAIRS" => "a line of its own"
   else                => none
 }
 
 pub fn parse(line: Str) -> Request {
-  words = line.words().list()
-  match words {
+  match line.words().list() {
     ["SHOW", theme] => :query(:show(parse_name(theme)))
     ["THEMES"] => :query(:themes)
     ["PAIRS"] => :query(:pairs)
-    else => :change(parse_step(words))
+    else => :change(parse_steps(line))
   }
+}
+
+fn parse_steps(line: Str) -> List<Step> {
+  var steps = List<Step>()
+  for part in line.split(';') {
+    if steps.size == max_steps { fail Refusal(:full, "an edit can have {max_steps} steps") }
+    steps.push(parse_step(part.words().list()))
+  }
+
+  steps
 }
 
 fn parse_step(words: [Str]) -> Step {
@@ -54,6 +66,7 @@ fn parse_step(words: [Str]) -> Step {
     ["UNPAIR", text, background] => :unpair(parse_name(text), parse_name(background))
     [command, ..] if usage(command) is some(arguments) =>
       fail Refusal(:syntax, "{command} takes {arguments}")
+    [] => fail Refusal(:syntax, "a step is empty")
     else => fail Refusal(:unknown, "that isn't a command")
   }
 }

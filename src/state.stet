@@ -28,8 +28,9 @@ pub fn State.new() -> State {
   state
 }
 
-pub fn State.apply(edit self, step: Step) {
-  @sheet.apply(step)
+// Only the outcome is checked, so a theme's text and background can trade places in one edit.
+pub fn State.apply(edit self, steps: [Step]) {
+  for step in steps { @sheet.apply(step) }
   @sheet.check_override_quota()
   @resolve_themes()
 }

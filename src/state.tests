@@ -37,6 +37,8 @@ test "a refused edit is told why" {
   for (line, reply) in [
     ("NOPE", "unknown that isn't a command"),
     ("COLOR", "syntax COLOR takes name expression"),
+    ("COLOR red #f00;", "syntax a step is empty"),
+    ("COLOR red #f00; PAIRS", "syntax PAIRS takes a line of its own"),
     ("COLOR 2tone #000", "syntax expected a name"),
     ("COLOR red", "syntax expected a name, a color or a size"),
     ("SIZE ink 1px", "exists ink is taken"),
@@ -150,4 +152,12 @@ test "a pair's ratio can be changed, to one that every theme meets" {
 
   expect send(edit state, "UNPAIR ink paper") == "OK"
   expect send(edit state, "SET base ink paper") == "OK"
+}
+
+test "text and background can trade places in one edit, though not one at a time" {
+  var state = with_pair()
+  expect send(edit state, "THEME dark base") == "OK"
+  expect send(edit state, each("SET dark ink #fff", "SET dark paper #000"))
+    .starts_with("ERR contrast dark:")
+  expect send(edit state, "SET dark ink #fff; SET dark paper #000") == "OK"
 }

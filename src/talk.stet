@@ -42,8 +42,8 @@ pub fn handle_connection(edit connection: listener.Connection) {
 
 fn respond(line: Str) -> Text {
   match protocol.parse(line) {
-    :change(step) => {
-      database.change(rules.no_caller(), (state, _) => state.apply(step))
+    :change(steps) => {
+      database.change(rules.no_caller(), (state, _) => state.apply(steps))
       "OK"
     }
     :query(query) => queries.run(database.state(), query)
