@@ -51,7 +51,7 @@ fn dependency_order(tokens: Map<TokenId, Token>, theme: Theme) -> List<u32> {
 
 fn refusal_for(problem: Problem, token: Token, theme: Theme) -> Refusal {
   match problem {
-    :undefined => panic("a token comes after all that it refers to")
+    :undefined => theme.refusal(:used, "{token.name} refers to a value that this edit removes")
     :blends_a_size => theme.refusal(:kind, "{token.name} blends a size")
     :scales_a_color => theme.refusal(:kind, "{token.name} scales a color")
     :out_of_range => theme.refusal(:range, "{token.name} is out of range")

@@ -16,20 +16,23 @@ pub type Step =
   | add_token(kind: Kind, name: Name, expression: Expression<Name>)
   | set(theme: Name, name: Name, expression: Expression<Name>)
   | inherit(theme: Name, name: Name)
+  | remove_token(name: Name)
   | add_theme(name: Name, parent: Name)
+  | remove_theme(name: Name)
   | pair(text: Name, background: Name, minimum: contrast.Minimum)
   | unpair(text: Name, background: Name)
 
 table usage(command: Str) -> Str? {
-  "COLOR" or "SIZE"   => "name expression"
-  "SET"               => "theme name expression"
-  "INHERIT"           => "theme name"
-  "THEME"             => "name parent"
-  "PAIR"              => "text background [ratio]"
-  "UNPAIR"            => "text background"
-  "SHOW"              => "a theme, on a line of its own"
-  "THEMES" or "PAIRS" => "a line of its own"
-  else                => none
+  "COLOR" or "SIZE"          => "name expression"
+  "SET"                      => "theme name expression"
+  "INHERIT"                  => "theme name"
+  "REMOVE" or "REMOVE-THEME" => "name"
+  "THEME"                    => "name parent"
+  "PAIR"                     => "text background [ratio]"
+  "UNPAIR"                   => "text background"
+  "SHOW"                     => "a theme, on a line of its own"
+  "THEMES" or "PAIRS"        => "a line of its own"
+  else                       => none
 }
 
 pub fn parse(line: Str) -> Request {
@@ -58,7 +61,9 @@ fn parse_step(words: [Str]) -> Step {
     ["SET", theme, name, ..] =>
       :set(parse_name(theme), parse_name(name), parse_expression(words[3..]))
     ["INHERIT", theme, name] => :inherit(parse_name(theme), parse_name(name))
+    ["REMOVE", name] => :remove_token(parse_name(name))
     ["THEME", name, parent] => :add_theme(parse_name(name), parse_name(parent))
+    ["REMOVE-THEME", name] => :remove_theme(parse_name(name))
     ["PAIR", text, background] =>
       :pair(parse_name(text), parse_name(background), contrast.default_minimum)
     ["PAIR", text, background, minimum] =>

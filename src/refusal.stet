@@ -1,6 +1,16 @@
 // Why a request was refused. README.md explains each reason.
 
-pub type Reason = unknown | syntax | missing | exists | cycle | contrast | kind | range | full
+pub type Reason =
+  | unknown
+  | syntax
+  | missing
+  | exists
+  | used
+  | cycle
+  | contrast
+  | kind
+  | range
+  | full
 
 pub data Refusal { reason: Reason, detail: Text }
 

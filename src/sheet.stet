@@ -35,7 +35,9 @@ pub fn Sheet.apply(edit self, step: Step) {
     :add_token(kind, name, expression) => @add_token(kind, name, expression)
     :set(theme_name, name, expression) => @set(theme_name, name, expression)
     :inherit(theme_name, name) => @inherit(theme_name, name)
+    :remove_token(name) => @remove_token(name)
     :add_theme(name, parent) => @add_theme(name, parent)
+    :remove_theme(name) => @remove_theme(name)
     :pair(text, background, minimum) => @pair(text, background, minimum)
     :unpair(text, background) => @unpair(text, background)
   }
@@ -85,6 +87,17 @@ fn Sheet.inherit(edit self, theme_name: Name, name: Name) {
   })
 }
 
+// An id is never used again, so a definition that still refers to this token won't resolve.
+fn Sheet.remove_token(edit self, name: Name) {
+  id = @id_of(name)
+  if @pairs.all().any(row => row.value().text == id or row.value().background == id) {
+    fail Refusal(:used, "{name} is in a pair")
+  }
+
+  @ids.remove(name)
+  @tokens.remove(id)
+}
+
 pub fn Sheet.check_override_quota(self) {
   if @tokens.all().map(row => row.value().overrides.size).sum() > max_overrides {
     fail Refusal(:full, "there can be {max_overrides} overrides")
@@ -101,6 +114,20 @@ fn Sheet.add_theme(edit self, name: Name, parent: Name) {
   if @themes.has(name) { fail Refusal(:exists, "{name} is taken") }
   if @themes.size >= max_themes { fail Refusal(:full, "there can be {max_themes} themes") }
   @themes[name] = @theme(parent).child(name)
+}
+
+fn Sheet.remove_theme(edit self, name: Name) {
+  if @theme(name).parent() is none { fail Refusal(:used, "{name} defines every value") }
+  if @themes.any((_, other) => other.parent() == name) {
+    fail Refusal(:used, "another theme inherits from {name}")
+  }
+
+  @themes.retain((other, _) => other != name)
+  for id in @tokens.all().keys() {
+    if @tokens.read(id, token => token.overrides.has(name)) == true {
+      @edit_token(id, token => { token.overrides.swap_remove(name) })
+    }
+  }
 }
 
 // ## Pairs

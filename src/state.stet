@@ -38,6 +38,7 @@ pub fn State.apply(edit self, steps: [Step]) {
 // A parent is resolved before its children, so a refusal names the theme where the trouble starts.
 pub fn State.resolve_themes(edit self) {
   (tokens, pairs) = (@sheet.tokens.all().to_map(), @sheet.pairs.all().values())
+  @palettes.clear()
   for name, theme in @sheet.themes {
     @palettes.put(name, Frozen.of(palette.resolve(tokens, pairs, theme)))
   }

@@ -161,3 +161,29 @@ test "text and background can trade places in one edit, though not one at a time
     .starts_with("ERR contrast dark:")
   expect send(edit state, "SET dark ink #fff; SET dark paper #000") == "OK"
 }
+
+// ## Removing
+
+test "a value can't be removed while a definition in any theme, or a pair, uses it" {
+  var state = with_pair()
+  expect send(edit state, each("REMOVE ink", "REMOVE paper")).ends_with(" is in a pair")
+  expect send(edit state, "SET base ink #111; SET opinion ink brand") == "OK"
+  expect send(edit state, "REMOVE brand")
+    == "ERR used opinion: ink refers to a value that this edit removes"
+  expect send(edit state, "REMOVE brand; COLOR brand #000").starts_with("ERR used opinion:")
+  expect send(edit state, "REMOVE brand; INHERIT opinion ink") == "OK"
+  expect send(edit state, "SET base ink brand") == "ERR missing no value is called brand"
+}
+
+test "a theme can be removed once it has no children, and its overrides go with it" {
+  var state = with_themes()
+  expect send(edit state, "SET sports gap 1px") == "OK"
+  expect send(edit state, "REMOVE-THEME base") == "ERR used base defines every value"
+  expect send(edit state, "REMOVE-THEME sports") == "ERR used another theme inherits from sports"
+  expect send(edit state, "REMOVE-THEME live; REMOVE-THEME sports") == "OK"
+  expect state.palette("sports") fails _
+
+  expect send(edit state, "THEME sports opinion") == "OK"
+  expect send(edit state, "SHOW sports") == send(edit state, "SHOW base")
+  expect send(edit state, "THEMES") == "OK 3\nbase\nopinion base\nsports opinion"
+}
