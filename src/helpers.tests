@@ -14,6 +14,7 @@ pub fn send(edit state: State, line: Str) -> Text {
 fn respond(edit state: State, line: Str) -> Text {
   match protocol.parse(line) {
     :query(query) => queries.run(state, query)
+    :watch(_, _) => panic("a preview needs a connection")
     :change(steps) => {
       state.apply(steps)
       "OK"

@@ -1,6 +1,8 @@
 // These tests run the real main on a simulated network, disk and clock.
 import tasks
-import server/scenarios { checkpoint, power_loss, send_sigterm, set_disk_fault, start, write_bytes }
+import server/scenarios {
+  checkpoint, power_loss, send_sigterm, set_disk_fault, start, wait, write_bytes,
+}
 
 with scenarios
 
@@ -11,6 +13,10 @@ fn with_server(scenario: fn()) {
 // Sends a line on the named connection, which stays open, and returns all that then arrives.
 fn send(connection: Str, line: Str) -> Text {
   write_bytes(connection, "{line}\n", 10s).bytes().utf8_lossy().trim_end()
+}
+
+fn receive(connection: Str) -> Text {
+  write_bytes(connection, "", 1s).bytes().utf8_lossy().trim_end()
 }
 
 test "confirmed edits survive a power failure" {
@@ -99,5 +105,128 @@ test "a shutdown doesn't wait for an idle client" {
     send_sigterm()
     expect since.exit_codes() == [0]
     expect checkpoint().at - since.at < 1000
+  })
+}
+
+// ## Previews
+
+fn with_site(scenario: fn()) {
+  with_server(() => {
+    for line in [
+      "COLOR ink #000; COLOR paper #fff; COLOR muted blend(ink, paper, 40%); PAIR ink paper",
+      "SIZE gap 8px; THEME sports base; THEME dark base; SET dark ink #fff; SET dark paper #000",
+    ] {
+      expect send("ann", line) == "OK"
+    }
+
+    scenario()
+  })
+}
+
+test "a preview is sent only the values that it uses and that changed in its theme" {
+  with_site(() => {
+    expect send("sports", "WATCH sports muted gap muted") == "OK 2\nmuted #666666\ngap 8px"
+    expect send("dark", "WATCH dark muted gap") == "OK 2\nmuted #999999\ngap 8px"
+
+    expect send("ann", "SET base ink #005") == "OK"
+    expect receive("sports") == "PATCH 1\nmuted #666699"
+    expect receive("dark") == ""
+
+    expect send("ann", "SET base gap 1rem; SET dark muted ink") == "OK"
+    expect receive("sports") == "PATCH 1\ngap 1rem"
+    expect receive("dark") == "PATCH 2\nmuted #ffffff\ngap 1rem"
+  })
+}
+
+test "an edit that's refused, or that comes to the same result, sends nothing" {
+  with_site(() => {
+    expect send("sports", "WATCH sports muted gap") == "OK 2\nmuted #666666\ngap 8px"
+    expect send("ann", "SET sports gap scale(4px, 2)") == "OK"
+    expect send("ann", "SET base ink #000001") == "OK"
+    expect receive("sports") == "PATCH 1\nmuted #666667"
+
+    expect send("ann", "SET base ink #000002") == "OK"  // The blend rounds to the same color.
+    expect send("ann", "SET base ink #eee").starts_with("ERR contrast base:")
+    expect receive("sports") == ""
+  })
+}
+
+test "a name is unset until a value has it, and again once that's removed" {
+  with_site(() => {
+    expect send("dark", "WATCH dark link") == "OK 1\nlink unset"
+    expect send("ann", "COLOR link ink") == "OK"
+    expect receive("dark") == "PATCH 1\nlink #ffffff"
+    expect send("ann", "REMOVE link") == "OK"
+    expect receive("dark") == "PATCH 1\nlink unset"
+  })
+}
+
+test "a preview ends when its theme is removed" {
+  with_site(() => {
+    expect send("dark", "WATCH dark ink") == "OK 1\nink #ffffff"
+    expect send("ann", "REMOVE-THEME dark") == "OK"
+    expect receive("dark") == "GONE dark"
+    expect send("dark", "WATCH dark ink") == "ERR missing no theme is called dark"
+    expect send("ann", "THEME dark base") == "OK"
+    expect receive("dark") == ""
+  })
+}
+
+test "a WATCH replaces the one before unless it's refused, and a preview can edit too" {
+  with_site(() => {
+    expect send("bo", "WATCH base ink") == "OK 1\nink #000000"
+    expect send("bo", "WATCH dark gap") == "OK 1\ngap 8px"
+    expect send("bo", "WATCH nope ink") == "ERR missing no theme is called nope"
+    expect send("bo", "SET base ink #111; SET base gap 9px") == "OK\nPATCH 1\ngap 9px"
+  })
+}
+
+test "a preview gets its patches after a day's silence, and while it's partway through a line" {
+  with_site(() => {
+    expect send("dark", "WATCH dark gap") == "OK 1\ngap 8px"
+    wait(24h)
+    expect write_bytes("dark", "PAI", 1s).bytes() == ""
+    expect send("bo", "SET base gap 9px") == "OK"
+    expect receive("dark") == "PATCH 1\ngap 9px"
+    expect send("dark", "RS") == "OK 1\nink paper 4.50"
+  })
+}
+
+test "a preview isn't sent an edit that couldn't be saved" {
+  with_site(() => {
+    expect send("dark", "WATCH dark gap") == "OK 1\ngap 8px"
+    set_disk_fault(:full)
+    expect send("ann", "SET base gap 9px") == "ERR unsaved the edit wasn't saved"
+    expect receive("dark") == ""
+    expect send("fresh", "WATCH dark gap") == "OK 1\ngap 8px"
+  })
+}
+
+// Applies a reply to WATCH and the patches after it, as a client would, and checks that each patch
+// changes every value that it names.
+fn patched(received: Str) -> Map<Text, Text> {
+  var shown = Map<Text, Text>()
+  for line in received.lines() {
+    [name, value] = line.words().list() else continue
+    if name is "OK" | "PATCH" { continue }
+    expect shown.put(name, value) != value
+  }
+
+  shown
+}
+
+test "a preview that opens while two people edit ends up matching a fresh one" {
+  with_site(() => {
+    watch = "WATCH sports ink muted gap"
+    requests = [
+      ("sports", watch),
+      ("ann", "SET base ink #111; SET base gap 1px\nSET base gap 8px"),
+      ("bo", "SET sports ink #222\nSET base paper #eee"),
+    ]
+    replies = simulate(only: [], () => tasks.map(requests, ((who, lines)) => send(who, lines)))
+
+    fresh = send("fresh", watch)
+    expect fresh == "OK 3\nink #222222\nmuted #747474\ngap 8px"
+    expect patched("{replies[0]}\n{receive("sports")}") == patched(fresh)
   })
 }

@@ -1,4 +1,4 @@
-// Parses a line into a request. README.md lists the commands.
+// Parses a line into a request, and frames a reply. README.md lists the commands.
 import ./contrast
 import ./expression { Expression }
 import ./name { Name }
@@ -6,9 +6,10 @@ import ./refusal { Refusal }
 import ./value { Kind }
 
 const max_steps = 1_000
+const max_watched = 5_000
 
 // The steps of a change are accepted or refused together.
-pub type Request = change(List<Step>) | query(Query)
+pub type Request = change(List<Step>) | query(Query) | watch(theme: Name, names: List<Name>)
 
 pub type Query = show(theme: Name) | themes | pairs
 
@@ -30,18 +31,26 @@ table usage(command: Str) -> Str? {
   "THEME"                    => "name parent"
   "PAIR"                     => "text background [ratio]"
   "UNPAIR"                   => "text background"
+  "WATCH"                    => "a theme and names, on a line of its own"
   "SHOW"                     => "a theme, on a line of its own"
   "THEMES" or "PAIRS"        => "a line of its own"
   else                       => none
 }
 
 pub fn parse(line: Str) -> Request {
-  match line.words().list() {
+  words = line.words().list()
+  match words {
     ["SHOW", theme] => :query(:show(parse_name(theme)))
     ["THEMES"] => :query(:themes)
     ["PAIRS"] => :query(:pairs)
+    ["WATCH", theme, _, ..] => :watch(parse_name(theme), parse_watched(words[2..]))
     else => :change(parse_steps(line))
   }
+}
+
+fn parse_watched(words: [Str]) -> List<Name> {
+  if words.size > max_watched { fail Refusal(:full, "a preview can use {max_watched} names") }
+  words.map(parse_name)
 }
 
 fn parse_steps(line: Str) -> List<Step> {
@@ -83,3 +92,10 @@ fn parse_minimum(word: Str) -> contrast.Minimum {
 }
 
 fn parse_expression(words: [Str]) -> Expression<Name> { expression.parse(words.join(" ")) }
+
+// A heading with a count, and then that many lines.
+pub fn listing(heading: Str, lines: [Text]) -> Text {
+  var reply = "{heading} {lines.size}"
+  for line in lines { reply.add("\n{line}") }
+  reply
+}

@@ -6,17 +6,13 @@ import ./state { State }
 
 // Returns the reply.
 pub fn run(state: State, query: Query) -> Text {
-  match query {
-    :show(theme_name) => listing(show(state, theme_name))
-    :themes => listing(state.sheet.themes.map((_, theme) => theme.lineage.first_items(2).join(" ")))
-    :pairs => listing(pairs(state))
+  lines = match query {
+    :show(theme_name) => show(state, theme_name)
+    :themes => state.sheet.themes.map((_, theme) => theme.lineage.first_items(2).join(" "))
+    :pairs => pairs(state)
   }
-}
 
-fn listing(lines: [Text]) -> Text {
-  var reply = "OK {lines.size}"
-  for line in lines { reply.add("\n{line}") }
-  reply
+  protocol.listing("OK", lines)
 }
 
 fn show(state: State, theme_name: Name) -> List<Text> {

@@ -6,6 +6,7 @@ import ./name { Name }
 import ./palette { Palette }
 import ./protocol { Step }
 import ./sheet { Sheet }
+import ./value { Value }
 
 pub type State {
   pub readonly sheet: Sheet = Sheet(),
@@ -46,4 +47,8 @@ pub fn State.resolve_themes(edit self) {
 
 pub fn State.palette(self, theme_name: Name) -> Frozen<Palette> {
   @palettes.get(theme_name) else fail sheet.no_such_theme(theme_name)
+}
+
+pub fn State.look_up(self, palette: Palette, name: Name) -> Value? {
+  palette.values.get(try @sheet.ids.get(name))
 }

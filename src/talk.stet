@@ -3,12 +3,13 @@ import error
 import net
 import server/listener
 import server/rules
+import ./preview { Preview }
 import ./protocol
 import ./queries
 import ./refusal { Refusal }
 import ./state { database }
 
-const max_line_size = 512 << 10
+const max_line_size = 512 << 10  // This is enough to watch as many names as a preview may.
 
 pub const options: listener.Options = listener.Options {
   idle_timeout: 1h,  // A person may be typing the commands.
@@ -18,12 +19,14 @@ pub const options: listener.Options = listener.Options {
 }
 
 pub fn handle_connection(edit connection: listener.Connection) {
+  var watching: Preview? = none
   loop {
+    send_news(edit connection, edit watching)
     connection.mark_idle()  // A shutdown doesn't wait for a connection that is between requests.
-    line = connection.read_line(max_line_size).utf8_lossy()
+    line = read_line_or_news(edit connection, watching)?.utf8_lossy() else continue
     if line.is_blank() { continue }
 
-    reply = respond(line) catch e {
+    reply = respond(line, edit watching) catch e {
       match e {
         // The client may be speaking another protocol, so its later lines mustn't run as commands.
         Refusal(refusal) if refusal.reason is :unknown =>
@@ -40,13 +43,44 @@ pub fn handle_connection(edit connection: listener.Connection) {
   }
 }
 
-fn respond(line: Str) -> Text {
+fn send_news(edit connection: listener.Connection, edit watching: Preview?) {
+  edit current = watching else return
+  patch = current.catch_up(database.state()) catch _ {
+    connection.send("GONE {current.theme}\n")
+    watching = none
+    return
+  }
+
+  if not patch.is_empty() {
+    connection.send("{protocol.listing("PATCH", preview.lines(patch))}\n")
+  }
+}
+
+// Returns none if there may be news for the preview before a whole line has arrived.
+fn read_line_or_news(edit connection: listener.Connection, watching: Preview?) -> List<u8>? {
+  // A preview may only listen. TCP keepalive drops a dead one.
+  connection.idle_timeout = if watching is none { options.idle_timeout } else { forever }
+  current = watching else return connection.read_line(max_line_size)
+  news = database.watch(state => current.has_news(state)) catch failure {
+    Log.line("can't watch for edits: {failure}")
+    fail listener.EndReason.aborted
+  }
+
+  connection.read_line_or(max_line_size, news.key, () => news.is_due())
+}
+
+fn respond(line: Str, edit watching: Preview?) -> Text {
   match protocol.parse(line) {
     :change(steps) => {
       database.change(rules.no_caller(), (state, _) => state.apply(steps))
       "OK"
     }
     :query(query) => queries.run(database.state(), query)
+    :watch(theme, names) => {
+      fresh = preview.open(database.state(), theme, names)
+      watching = fresh
+      protocol.listing("OK", preview.lines(fresh.shown))
+    }
   }
 }
 
