@@ -151,6 +151,24 @@ test "an edit that's refused, or that comes to the same result, sends nothing" {
   })
 }
 
+test "a rename sends nothing, and previews of the old name and the new both go on working" {
+  with_site(() => {
+    expect send("old", "WATCH dark ink muted") == "OK 2\nink #ffffff\nmuted #999999"
+    expect send("ann", "RENAME ink text") == "OK"
+    expect receive("old") == ""
+    expect send("fresh", "WATCH dark ink muted") == "OK 2\nink #ffffff\nmuted #999999"
+    expect send("new", "WATCH dark text") == "OK 1\ntext #ffffff"
+
+    expect send("ann", "SET dark text #ff0") == "OK"
+    expect receive("old") == "PATCH 2\nink #ffff00\nmuted #999900"
+    expect receive("new") == "PATCH 1\ntext #ffff00"
+
+    expect send("ann", "FORGET ink") == "OK"
+    expect receive("old") == "PATCH 1\nink unset"
+    expect receive("new") == ""
+  })
+}
+
 test "a name is unset until a value has it, and again once that's removed" {
   with_site(() => {
     expect send("dark", "WATCH dark link") == "OK 1\nlink unset"

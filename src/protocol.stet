@@ -11,12 +11,14 @@ const max_watched = 5_000
 // The steps of a change are accepted or refused together.
 pub type Request = change(List<Step>) | query(Query) | watch(theme: Name, names: List<Name>)
 
-pub type Query = show(theme: Name) | themes | pairs
+pub type Query = show(theme: Name) | themes | pairs | former_names
 
 pub type Step =
   | add_token(kind: Kind, name: Name, expression: Expression<Name>)
   | set(theme: Name, name: Name, expression: Expression<Name>)
   | inherit(theme: Name, name: Name)
+  | rename(name: Name, new_name: Name)
+  | forget(former_name: Name)
   | remove_token(name: Name)
   | add_theme(name: Name, parent: Name)
   | remove_theme(name: Name)
@@ -24,17 +26,18 @@ pub type Step =
   | unpair(text: Name, background: Name)
 
 table usage(command: Str) -> Str? {
-  "COLOR" or "SIZE"          => "name expression"
-  "SET"                      => "theme name expression"
-  "INHERIT"                  => "theme name"
-  "REMOVE" or "REMOVE-THEME" => "name"
-  "THEME"                    => "name parent"
-  "PAIR"                     => "text background [ratio]"
-  "UNPAIR"                   => "text background"
-  "WATCH"                    => "a theme and names, on a line of its own"
-  "SHOW"                     => "a theme, on a line of its own"
-  "THEMES" or "PAIRS"        => "a line of its own"
-  else                       => none
+  "COLOR" or "SIZE"                      => "name expression"
+  "SET"                                  => "theme name expression"
+  "INHERIT"                              => "theme name"
+  "RENAME"                               => "name new-name"
+  "FORGET" or "REMOVE" or "REMOVE-THEME" => "name"
+  "THEME"                                => "name parent"
+  "PAIR"                                 => "text background [ratio]"
+  "UNPAIR"                               => "text background"
+  "WATCH"                                => "a theme and names, on a line of its own"
+  "SHOW"                                 => "a theme, on a line of its own"
+  "THEMES" or "PAIRS" or "FORMER"        => "a line of its own"
+  else                                   => none
 }
 
 pub fn parse(line: Str) -> Request {
@@ -43,6 +46,7 @@ pub fn parse(line: Str) -> Request {
     ["SHOW", theme] => :query(:show(parse_name(theme)))
     ["THEMES"] => :query(:themes)
     ["PAIRS"] => :query(:pairs)
+    ["FORMER"] => :query(:former_names)
     ["WATCH", theme, _, ..] => :watch(parse_name(theme), parse_watched(words[2..]))
     else => :change(parse_steps(line))
   }
@@ -70,6 +74,8 @@ fn parse_step(words: [Str]) -> Step {
     ["SET", theme, name, ..] =>
       :set(parse_name(theme), parse_name(name), parse_expression(words[3..]))
     ["INHERIT", theme, name] => :inherit(parse_name(theme), parse_name(name))
+    ["RENAME", name, new_name] => :rename(parse_name(name), parse_name(new_name))
+    ["FORGET", name] => :forget(parse_name(name))
     ["REMOVE", name] => :remove_token(parse_name(name))
     ["THEME", name, parent] => :add_theme(parse_name(name), parse_name(parent))
     ["REMOVE-THEME", name] => :remove_theme(parse_name(name))

@@ -10,6 +10,7 @@ pub fn run(state: State, query: Query) -> Text {
     :show(theme_name) => show(state, theme_name)
     :themes => state.sheet.themes.map((_, theme) => theme.lineage.first_items(2).join(" "))
     :pairs => pairs(state)
+    :former_names => former_names(state)
   }
 
   protocol.listing("OK", lines)
@@ -32,4 +33,14 @@ fn pairs(state: State) -> List<Text> {
   })
 
   lines.sorted()
+}
+
+fn former_names(state: State) -> List<Text> {
+  var lines = List<Text>()
+  for row in state.sheet.ids.all() {
+    name = state.sheet.name_of(row.value())
+    if row.key() != name { lines.push("{row.key()} {name}") }
+  }
+
+  lines
 }

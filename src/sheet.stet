@@ -16,9 +16,11 @@ const max_themes = 100
 const max_overrides = 20_000
 const max_pairs = 5_000
 
+const max_former_names = 16  // For each token.
+
 pub type Sheet {
   pub readonly tokens: store.Table<TokenId, Token> = store.Table(),
-  pub readonly ids: store.Table<Name, TokenId> = store.Table(),
+  pub readonly ids: store.Table<Name, TokenId> = store.Table(),  // Former names too.
   pub readonly pairs: store.Table<(TokenId, TokenId), Pair> = store.Table(),
   next_id: TokenId = 0,
 
@@ -35,6 +37,8 @@ pub fn Sheet.apply(edit self, step: Step) {
     :add_token(kind, name, expression) => @add_token(kind, name, expression)
     :set(theme_name, name, expression) => @set(theme_name, name, expression)
     :inherit(theme_name, name) => @inherit(theme_name, name)
+    :rename(name, new_name) => @rename(name, new_name)
+    :forget(name) => @forget(name)
     :remove_token(name) => @remove_token(name)
     :add_theme(name, parent) => @add_theme(name, parent)
     :remove_theme(name) => @remove_theme(name)
@@ -52,6 +56,8 @@ pub fn Sheet.id_of(self, name: Name) -> TokenId {
 pub fn Sheet.name_of(self, id: TokenId) -> Name {
   @tokens.read(id, token => token.name) else panic("a saved id has a token")
 }
+
+fn Sheet.token(self, id: TokenId) -> Token { @tokens.get(id) else panic("a saved id has a token") }
 
 fn Sheet.bind(self, given: Expression<Name>) -> Definition {
   expression.bind(given, name => @id_of(name))
@@ -94,7 +100,8 @@ fn Sheet.remove_token(edit self, name: Name) {
     fail Refusal(:used, "{name} is in a pair")
   }
 
-  @ids.remove(name)
+  token = @token(id)
+  for each_name in [token.name] + token.former_names { @ids.remove(each_name) }
   @tokens.remove(id)
 }
 
@@ -102,6 +109,35 @@ pub fn Sheet.check_override_quota(self) {
   if @tokens.all().map(row => row.value().overrides.size).sum() > max_overrides {
     fail Refusal(:full, "there can be {max_overrides} overrides")
   }
+}
+
+// ## Renaming
+
+// Definitions and pairs refer to a token by its id, so none of them has to change.
+fn Sheet.rename(edit self, name: Name, new_name: Name) {
+  id = @id_of(name)
+  if @ids.get(new_name) is some(owner) and owner != id {
+    fail Refusal(:exists, "{new_name} is taken")
+  }
+
+  @edit_token(id, token => {
+    token.former_names.push(replace(edit token.name, new_name))
+    token.former_names.retain(former => former != new_name)
+    if token.former_names.size > max_former_names {
+      fail Refusal(:full, "a value can have {max_former_names} former names")
+    }
+  })
+
+  @ids.put(new_name, id)
+}
+
+fn Sheet.forget(edit self, name: Name) {
+  @edit_token(@id_of(name), token => {
+    if token.name == name { fail Refusal(:used, "{name} isn't a former name") }
+    token.former_names.retain(former => former != name)
+  })
+
+  @ids.remove(name)
 }
 
 // ## Themes

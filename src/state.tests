@@ -187,3 +187,52 @@ test "a theme can be removed once it has no children, and its overrides go with 
   expect send(edit state, "SHOW sports") == send(edit state, "SHOW base")
   expect send(edit state, "THEMES") == "OK 3\nbase\nopinion base\nsports opinion"
 }
+
+// ## Renaming
+
+test "definitions, overrides and pairs follow a rename" {
+  var state = with_pair()
+  expect send(edit state, "RENAME brand accent; RENAME paper page") == "OK"
+  expect send(edit state, "SHOW opinion")
+    == "OK 3\naccent #000000 base #000000\nink #000000 base accent\npage #ffeedd opinion #ffeedd"
+  expect send(edit state, "PAIRS") == "OK 1\nink page 4.50"
+  expect send(edit state, "FORMER") == "OK 2\nbrand accent\npaper page"
+}
+
+test "a former name is the same value, so it's no way around the contrast check" {
+  var state = with_pair()
+  expect send(edit state, "RENAME paper page") == "OK"
+  expect send(edit state, "SET opinion paper #000")
+    .starts_with("ERR contrast opinion: ink #000000 on page")
+}
+
+test "a former name is taken until it's forgotten, or its value is removed" {
+  var state = state_after(["SIZE a 1px; SIZE b 2px; RENAME a c"])
+  expect send(edit state, each("SIZE a 3px", "RENAME b a")) == "ERR exists a is taken"
+  expect send(edit state, "RENAME b c") == "ERR exists c is taken"
+  expect send(edit state, "FORGET c") == "ERR used c isn't a former name"
+  expect send(edit state, each("FORGET a", "REMOVE a", "REMOVE c")) == "OK"
+  expect send(edit state, "SIZE a 3px") == "OK"
+}
+
+test "a value can take back a former name, or keep its own" {
+  var state = state_after(["SIZE a 1px; RENAME a b; RENAME b a; RENAME a a"])
+  expect send(edit state, "SHOW base") == "OK 1\na 1px base 1px"
+  expect send(edit state, "FORMER") == "OK 1\nb a"
+}
+
+// ## Quotas
+
+fn steps(count: Size, step: fn(Int) -> Text) -> Text { List.filled_by(count, step).join(";") }
+
+test "an edit can have 1,000 steps, a value 16 former names, and a site 100 themes" {
+  var state = state_after(["SIZE a 1px"])
+  expect send(edit state, steps(1_000, _ => "SET base a 2px")) == "OK"
+  expect send(edit state, steps(1_001, _ => "SET base a 2px")).starts_with("ERR full")
+
+  expect send(edit state, steps(16, i => "RENAME a a{i}")) == "OK"
+  expect send(edit state, "RENAME a b").starts_with("ERR full")
+
+  expect send(edit state, steps(99, i => "THEME t{i} base")) == "OK"
+  expect send(edit state, "THEME extra base").starts_with("ERR full")
+}

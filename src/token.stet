@@ -7,6 +7,7 @@ import ./value { Kind }
 
 pub data Token {
   name: Name,
+  former_names: List<Name> = [],  // These still work, so that a rename breaks no preview.
   kind: Kind,
   base: Definition,
   overrides: Map<Name, Definition> = Map(),  // By the name of a theme other than base.
