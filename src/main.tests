@@ -44,6 +44,15 @@ test "a refusal keeps the connection, but a line that isn't a command closes it"
   })
 }
 
+test "a line that's too long closes the connection" {
+  with_server(() => {
+    reply = write_bytes("ann", "SIZE gap 8px{" ".repeat(512 << 10)}\n", 1s)
+    expect reply.bytes() == "ERR long a line can have 524288 bytes\n"
+    expect reply.is_closed()
+    expect send("bo", "SHOW base") == "OK 0"
+  })
+}
+
 test "an edit that's refused partway changes nothing" {
   with_server(() => {
     expect send("ann", "COLOR ink #000; THEME dark base") == "OK"
@@ -207,6 +216,21 @@ test "a preview gets its patches after a day's silence, and while it's partway t
     expect send("bo", "SET base gap 9px") == "OK"
     expect receive("dark") == "PATCH 1\ngap 9px"
     expect send("dark", "RS") == "OK 1\nink paper 4.50"
+  })
+}
+
+test "a preview that stops reading holds nobody up, and then skips to the latest values" {
+  with_site(() => {
+    // Each patch takes 35 KB, so the connection is full after two.
+    names = List.filled_by(500, i => "s{i}".pad_end(64, '_'))
+    expect send("ann", names.map(name => "SIZE {name} gap").join(";")) == "OK"
+    watch = "WATCH dark {names.join(" ")}"
+    first = send("slow", watch)
+    for size in 10..20 { expect send("ann", "SET base gap {size}px") == "OK" }
+
+    patches = receive("slow")
+    expect patches.count("PATCH") < 10
+    expect patched("{first}\n{patches}") == patched(send("fresh", watch))
   })
 }
 

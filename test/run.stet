@@ -1,27 +1,119 @@
-// Checks that the built server takes edits over real sockets, and stops cleanly.
+// Runs the built server over real sockets, with every quota full, and then restarts it. It starts
+// in an empty folder, with the program's path in PROGRAM and a free port in PORT.
 import exec
 import net
 import settings
-import unix
+import server/listener { Connection }
 
-fn main() {
+const token_count = 5_000
+const preview_count = 100
+const steps_per_line = 250  // This many of the longest steps fit in a line.
+
+fn with_server<E>(port: net.Port, scenario: fn() fails E) {
   program = Env.get("PROGRAM") else panic("PROGRAM isn't set")
-  port = settings.port("PORT") else panic("PORT isn't set")
   command = exec.any_program(program, ["--listen", "127.0.0.1:{port}"])
   :started(server) = exec.start(command, exec.Start { output: :pipe, error: :inherit })
     else panic("the server didn't start")
   if Exec.stream(server, :output)?.next() is none { panic("the server didn't start") }
 
-  var clients = List<net.Conn>()
-  for _ in 0..100 { clients.push(net.connect("127.0.0.1", port)) }
-  for i, client in clients { client.add("SIZE gap-{i} {i}px\n".bytes) }
-  for client in clients {
-    if (client.next() else []).utf8_lossy() != "OK\n" { panic("an edit wasn't confirmed") }
+  scenario()
+  if exec.stop(server, :term, 20s) is not :exited(0) { panic("the server didn't stop cleanly") }
+}
+
+fn read_line(edit client: Connection) -> Text { client.read_line(1 << 20).utf8_lossy() }
+
+fn expect_line(edit client: Connection, expected: Str) {
+  line = read_line(edit client)
+  if line != expected { panic("expected {expected}, but got {line}") }
+}
+
+fn ask(edit client: Connection, request: Str, expected: Str) {
+  client.send("{request}\n")
+  expect_line(edit client, expected)
+}
+
+fn apply(edit editor: Connection, steps: [Text]) {
+  for batch in steps.chunks(steps_per_line) { ask(edit editor, batch.join(";"), "OK") }
+}
+
+// ## The largest site
+
+fn name(index: Int) -> Text { "c{index}".pad_end(64, '_') }
+
+// The longest expression. It comes to the same color as the token before.
+fn formula(index: Int) -> Text {
+  var text = name(index - 1)
+  for back in 2..18 { text = "blend({text},{name(max(index - back, 0))},50%)" }
+  text
+}
+
+// The last token is the background, and the rest are one chain of text colors.
+fn build_site(edit editor: Connection) {
+  chain = List.filled_by(token_count - 2, i => i + 1)
+  ask(edit editor, "COLOR {name(0)} #000; COLOR paper #fff", "OK")
+  apply(edit editor, chain.map(i => "COLOR {name(i)} {formula(i)}"))
+  ask(edit editor, "SIZE extra 1px", "ERR full there can be 5000 values")
+
+  apply(edit editor, List.filled_by(token_count - 1, i => "PAIR {name(i)} paper"))
+  ask(edit editor, "PAIR paper {name(0)}", "OK")
+  ask(edit editor, "PAIR paper {name(1)}", "ERR full there can be 5000 pairs")
+
+  ask(edit editor, "THEME t1 base; THEME t2 t1; THEME t3 t2; THEME t4 t3; THEME t5 t4", "OK")
+  for theme in 1..=4 {
+    apply(edit editor, chain.map(i => "SET t{theme} {name(i)} {formula(i)}"))
   }
 
-  // On Windows, :term is a kill.
-  stopped = exec.stop(server, :term, 10s)
-  if stopped is not :exited(0) and Process.system() is not :windows {
-    panic("the server didn't stop cleanly")
+  apply(edit editor, List.filled_by(8, i => "SET t5 {name(i + 1)} {formula(i + 1)}"))
+  ask(edit editor, "SET t5 paper #fff", "ERR full there can be 20000 overrides")
+
+  apply(edit editor, List.filled_by(94, i => "THEME t{i + 6} t{i + 5}"))
+  ask(edit editor, "THEME extra base", "ERR full there can be 100 themes")
+}
+
+fn expect_chain(edit preview: Connection, color: Str) {
+  for i in 0..token_count - 1 { expect_line(edit preview, "{name(i)} {color}") }
+}
+
+fn watch_everything(edit preview: Connection, theme: Str, color: Str) {
+  names = List.filled_by(token_count - 1, name).join(" ")
+  ask(edit preview, "WATCH {theme} paper {names}", "OK {token_count}")
+  expect_line(edit preview, "paper #ffffff")
+  expect_chain(edit preview, color)
+}
+
+fn edit_under_load(port: net.Port) {
+  var sockets = List<net.Conn>()
+  for _ in 0..=preview_count { sockets.push(net.connect("127.0.0.1", port)) }
+  var editor = listener.wrap_outgoing(sockets[0].id(), 60s)
+  build_site(edit editor)
+
+  var previews = List<Connection>()
+  for i in 0..preview_count {
+    var preview = listener.wrap_outgoing(sockets[i + 1].id(), 60s)
+    watch_everything(edit preview, if i == 0 { "base" } else { "t{i}" }, "#000000")
+    previews.push(preview)
   }
+
+  ask(edit editor, "SET base {name(0)} #123456", "OK")
+  for edit preview in previews {
+    expect_line(edit preview, "PATCH {token_count - 1}")
+    expect_chain(edit preview, "#123456")
+  }
+
+  editor.send("SET base {name(0)} {name(token_count - 2)}\n")
+  if not read_line(edit editor).starts_with("ERR cycle base: ") { panic("a cycle wasn't refused") }
+
+  ask(edit editor, "SHOW t99", "OK {token_count}")
+  for _ in 0..token_count { _ = read_line(edit editor) }
+  ask(edit editor, "WATCH base{" a".repeat(5_001)}", "ERR full a preview can use 5000 names")
+}
+
+fn main() {
+  port = settings.port("PORT") else panic("PORT isn't set")
+  with_server(port, () => edit_under_load(port))
+  with_server(port, () => {
+    socket = net.connect("127.0.0.1", port)
+    var preview = listener.wrap_outgoing(socket.id(), 60s)
+    watch_everything(edit preview, "t99", "#123456")
+  })
 }
