@@ -43,7 +43,52 @@ pub fn visit_references(definition: Definition, visit: fn(TokenId)) {
 
 pub type Problem = undefined | blends_a_size | scales_a_color | out_of_range
 
+// What a definition comes to, given the tokens' values, or none if it makes no sense.
+pub spec fn meaning(definition: Definition, values: Map<TokenId, Value>) -> Value? {
+  match definition {
+    :literal(value) => value
+    :reference(id) => values.get(id)
+    :blend(from, to, share) => match (meaning(from, values), meaning(to, values)) {
+      (some(:color(first)), some(:color(second))) => :color(value.blend(first, second, share))
+      else => none
+    }
+    :scale(size, factor) => match meaning(size, values) {
+      some(:size(length)) if length.scaled(factor) is some(scaled) => :size(scaled)
+      else => none
+    }
+  }
+}
+
+pub spec fn refers_to(definition: Definition, id: TokenId) -> Bool {
+  match definition {
+    :literal(_) => false
+    :reference(other) => other == id
+    :blend(from, to, _) => refers_to(from, id) or refers_to(to, id)
+    :scale(size, _) => refers_to(size, id)
+  }
+}
+
+pub proof fn meaning_needs_references(
+  definition: Definition,
+  values: Map<TokenId, Value>,
+  id: TokenId,
+) {
+  claim if meaning(definition, values) is not none and refers_to(definition, id) { values.has(id) }
+}
+
+pub proof fn more_values_keep_meaning(
+  definition: Definition,
+  fewer: Map<TokenId, Value>,
+  more: Map<TokenId, Value>,
+) {
+  require every id, value in fewer { more.get(id) == value }
+  claim if meaning(definition, fewer) is some(value) { meaning(definition, more) == value }
+}
+
 pub fn evaluate(definition: Definition, known: Map<TokenId, Value>) -> Value {
+  claim succeeds == (meaning(definition, known) is not none)
+  claim if succeeds { meaning(definition, known) == result }
+
   match definition {
     :literal(value) => value
     :reference(id) => known.get(id) else fail Problem.undefined
@@ -70,6 +115,7 @@ pub fn parse(text: Str) -> Expression<Name> {
   expression
 }
 
+// allow(may-not-terminate): each level counts an operation, so `max_operations` bounds the depth.
 fn parse_part(edit input: scan.Scanner, edit operations: Int) -> Expression<Name> {
   word = input.eat_word(word_bytes)
   if not input.eat_token("(") {

@@ -28,3 +28,12 @@ pub fn Token.definition_in(self, viewed: Theme) -> read Definition {
 pub fn Token.define(edit self, theme_name: Name, take definition: Definition) {
   if theme_name == theme.base { @base = definition } else { @overrides[theme_name] = definition }
 }
+
+// **Inheritance.** A theme uses its own definition if it has one, and otherwise its parent's.
+pub proof fn themes_inherit(token: Token, parent: Theme, name: Name) {
+  require not token.overrides.has(theme.base)
+
+  claim token.definition_in(Theme.base()) == token.base
+  claim token.definition_in(parent.child(name))
+    == (token.overrides.get(name) else token.definition_in(parent))
+}
