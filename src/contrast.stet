@@ -29,6 +29,9 @@ fn luminance(color: Color) -> Luminance {
 
 // This rounds down, so a ratio that's just under a minimum never meets it.
 pub fn ratio(text: Color, background: Color) -> TwoPlaces {
+  // Text can't vanish into its background, since no pair can ask for so little.
+  claim if text == background { result == 1 }
+
   (first, second) = (luminance(text), luminance(background))
   TwoPlaces.units(100 * (max(first, second) + flare) / (min(first, second) + flare))
 }

@@ -38,6 +38,16 @@ pub spec fn is_in_order(
   }
 }
 
+pub spec fn is_resolution(
+  values: Map<TokenId, Value>,
+  tokens: Map<TokenId, Token>,
+  theme: Theme,
+) -> Bool {
+  (every id, _ in values { tokens.has(id) })
+    and (every id, token in tokens { is_resolved(id, token, theme, values) })
+    and (every id, token in tokens { is_in_order(id, token, theme, values) })
+}
+
 pub spec fn is_readable(pair: Pair, values: Map<TokenId, Value>) -> Bool {
   values.get(pair.text) is some(:color(text))
     and values.get(pair.background) is some(:color(background))
@@ -45,14 +55,7 @@ pub spec fn is_readable(pair: Pair, values: Map<TokenId, Value>) -> Bool {
 }
 
 pub fn resolve(tokens: Map<TokenId, Token>, pairs: [Pair], theme: Theme) -> Palette {
-  claim if succeeds {
-    every id, token in tokens { is_resolved(id, token, theme, result.values) }
-  }
-
-  claim if succeeds {
-    every id, token in tokens { is_in_order(id, token, theme, result.values) }
-  }
-
+  claim if succeeds { is_resolution(result.values, tokens, theme) }
   claim if succeeds {
     every pair in pairs { is_readable(pair, result.values) }
   }
@@ -63,13 +66,7 @@ pub fn resolve(tokens: Map<TokenId, Token>, pairs: [Pair], theme: Theme) -> Pale
 }
 
 fn resolve_values(tokens: Map<TokenId, Token>, theme: Theme) -> Map<TokenId, Value> {
-  claim if succeeds {
-    every id, token in tokens { is_resolved(id, token, theme, result) }
-  }
-
-  claim if succeeds {
-    every id, token in tokens { is_in_order(id, token, theme, result) }
-  }
+  claim if succeeds { is_resolution(result, tokens, theme) }
 
   var values = Map<TokenId, Value>()
   values.reserve(tokens.size)

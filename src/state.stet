@@ -2,10 +2,12 @@
 // discarded if the edit is refused.
 import server/saved_state
 import server/store
+import ./expression { refers_to, TokenId }
 import ./name { Name }
 import ./palette { Palette }
 import ./protocol { Step }
 import ./sheet { Sheet }
+import ./theme { Theme }
 import ./value { Value }
 
 pub type State {
@@ -29,8 +31,33 @@ pub fn State.new() -> State {
   state
 }
 
+// Every theme has a palette that follows from the sheet, and no other name has one.
+pub spec fn State.is_sound(self) -> Bool {
+  (every name: Name { (@palettes.row(name) is not none) == @sheet.themes.has(name) })
+    and every name, theme in @sheet.themes {
+      @palettes.row(name) is some(found) and fits(found.values, @sheet, theme)
+    }
+}
+
+// These are just the sheet's tokens, resolved with no circular reference and no unreadable pair.
+spec fn fits(values: Map<TokenId, Value>, sheet: Sheet, theme: Theme) -> Bool {
+  (every id: TokenId {
+    if sheet.tokens.row(id) is some(token) {
+      palette.is_resolved(id, token, theme, values)
+        and palette.is_in_order(id, token, theme, values)
+    } else {
+      not values.has(id)
+    }
+  })
+    and every key: (TokenId, TokenId) {
+      if sheet.pairs.row(key) is some(pair) { palette.is_readable(pair, values) }
+    }
+}
+
 // Only the outcome is checked, so a theme's text and background can trade places in one edit.
 pub fn State.apply(edit self, steps: [Step]) {
+  claim if succeeds { @is_sound() }
+
   for step in steps { @sheet.apply(step) }
   @sheet.check_override_quota()
   @resolve_themes()
@@ -38,6 +65,9 @@ pub fn State.apply(edit self, steps: [Step]) {
 
 // A parent is resolved before its children, so a refusal names the theme where the trouble starts.
 pub fn State.resolve_themes(edit self) {
+  claim if succeeds { @is_sound() }
+  claim identical(@sheet, old @sheet)
+
   (tokens, pairs) = (@sheet.tokens.all().to_map(), @sheet.pairs.all().values())
   @palettes.clear()
   for name, theme in @sheet.themes {
@@ -51,4 +81,29 @@ pub fn State.palette(self, theme_name: Name) -> Frozen<Palette> {
 
 pub fn State.look_up(self, palette: Palette, name: Name) -> Value? {
   palette.values.get(try @sheet.ids.get(name))
+}
+
+// **No cycles.** In no theme does a chain of references lead back to where it began.
+pub proof fn no_chain_is_circular(state: State, theme_name: Name, chain: [TokenId]) {
+  require state.is_sound() and state.sheet.themes.has(theme_name) and chain.size >= 2
+  require every i in 1..chain.size {
+    state.sheet.tokens.row(chain[i - 1]) is some(token)
+      and refers_to(token.definition_in(state.sheet.themes[theme_name]), chain[i])
+  }
+
+  claim chain[0] != chain[chain.size - 1]
+
+  if state.palettes.row(theme_name) is some(found) {
+    prove every i in 1..chain.size {
+      found.values.position(chain[i]) is some(earlier)
+        and found.values.position(chain[i - 1]) is some(later)
+        and earlier < later
+    }
+
+    prove every i in 1..chain.size {
+      found.values.position(chain[i]) is some(earlier)
+        and found.values.position(chain[0]) is some(first)
+        and earlier < first
+    }
+  }
 }
