@@ -33,7 +33,7 @@ pub fn State.new() -> State {
 
 // Every theme has a palette that follows from the sheet, and no other name has one.
 pub spec fn State.is_sound(self) -> Bool {
-  (every name: Name { (@palettes.row(name) is not none) == @sheet.themes.has(name) })
+  (every name: Name { @has_palette(name) == @sheet.themes.has(name) })
     and every name, theme in @sheet.themes {
       @palettes.row(name) is some(found) and fits(found.values, @sheet, theme)
     }
@@ -52,6 +52,17 @@ spec fn fits(values: Map<TokenId, Value>, sheet: Sheet, theme: Theme) -> Bool {
     and every key: (TokenId, TokenId) {
       if sheet.pairs.row(key) is some(pair) { palette.is_readable(pair, values) }
     }
+}
+
+// What a name comes to in a theme, or none if either doesn't exist.
+pub spec fn State.resolved(self, theme_name: Name, name: Name) -> Value? {
+  found = @palettes.row(theme_name) else return none
+  id = @sheet.ids.row(name) else return none
+  found.values.get(id)
+}
+
+pub spec fn State.has_palette(self, theme_name: Name) -> Bool {
+  @palettes.row(theme_name) is not none
 }
 
 // Only the outcome is checked, so a theme's text and background can trade places in one edit.
