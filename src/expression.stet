@@ -85,6 +85,18 @@ pub proof fn more_values_keep_meaning(
   claim if meaning(definition, fewer) is some(value) { meaning(definition, more) == value }
 }
 
+pub proof fn only_references_matter(
+  definition: Definition,
+  first: Map<TokenId, Value>,
+  second: Map<TokenId, Value>,
+) {
+  require every id: TokenId {
+    if refers_to(definition, id) { first.get(id) == second.get(id) }
+  }
+
+  claim meaning(definition, first) == meaning(definition, second)
+}
+
 pub fn evaluate(definition: Definition, known: Map<TokenId, Value>) -> Value {
   claim succeeds == (meaning(definition, known) is not none)
   claim if succeeds { meaning(definition, known) == result }

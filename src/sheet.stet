@@ -33,6 +33,8 @@ pub Sheet is store.Tables
 pub fn Sheet.new() -> Sheet { Sheet {} }
 
 pub fn Sheet.apply(edit self, step: Step) {
+  claim if succeeds and step is :rename(_, _) { @only_renames(old self) }
+
   match step {
     :add_token(kind, name, expression) => @add_token(kind, name, expression)
     :set(theme_name, name, expression) => @set(theme_name, name, expression)
@@ -113,8 +115,28 @@ pub fn Sheet.check_override_quota(self) {
 
 // ## Renaming
 
+// Every name still leads to the same token, and the themes and all definitions are as they were.
+pub spec fn Sheet.only_renames(self, before: Sheet) -> Bool {
+  identical(@themes, before.themes)
+    and (every name: Name {
+      if before.ids.row(name) is some(id) { @ids.row(name) == id }
+    })
+    and every id: TokenId {
+      match (before.tokens.row(id), @tokens.row(id)) {
+        (some(was), some(now)) =>
+          identical(now.base, was.base) and identical(now.overrides, was.overrides)
+        (none, none) => true
+        else => false
+      }
+    }
+}
+
 // Definitions and pairs refer to a token by its id, so none of them has to change.
 fn Sheet.rename(edit self, name: Name, new_name: Name) {
+  claim if succeeds {
+    @only_renames(old self) and @ids.row(new_name) == (old @ids).row(name)
+  }
+
   id = @id_of(name)
   if @ids.get(new_name) is some(owner) and owner != id {
     fail Refusal(:exists, "{new_name} is taken")

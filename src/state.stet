@@ -1,5 +1,7 @@
 // The sheet and what it resolves to. Every edit goes through `State.apply`, on a draft that's
 // discarded if the edit is refused.
+part proofs/state
+
 import server/saved_state
 import server/store
 import ./expression { refers_to, TokenId }
@@ -65,11 +67,33 @@ pub spec fn State.has_palette(self, theme_name: Name) -> Bool {
   @palettes.row(theme_name) is not none
 }
 
+pub spec fn State.keeps_results_of(self, before: State) -> Bool {
+  every theme_name: Name {
+    every name: Name {
+      if before.resolved(theme_name, name) is some(value) { @resolved(theme_name, name) == value }
+    }
+  }
+}
+
 // Only the outcome is checked, so a theme's text and background can trade places in one edit.
 pub fn State.apply(edit self, steps: [Step]) {
   claim if succeeds { @is_sound() }
 
-  for step in steps { @sheet.apply(step) }
+  // **Renames.** Whatever a name came to in a theme, it still does.
+  claim if succeeds and (old self).is_sound() and steps.all(step => step is :rename(_, _)) {
+    @keeps_results_of(old self)
+  } by {
+    renames_keep_results(old self, self)
+  }
+
+  for done, step in steps {
+    invariant if steps[..done].all(each => each is :rename(_, _)) {
+      @sheet.only_renames(old @sheet)
+    }
+
+    @sheet.apply(step)
+  }
+
   @sheet.check_override_quota()
   @resolve_themes()
 }
@@ -92,29 +116,4 @@ pub fn State.palette(self, theme_name: Name) -> Frozen<Palette> {
 
 pub fn State.look_up(self, palette: Palette, name: Name) -> Value? {
   palette.values.get(try @sheet.ids.get(name))
-}
-
-// **No cycles.** In no theme does a chain of references lead back to where it began.
-pub proof fn no_chain_is_circular(state: State, theme_name: Name, chain: [TokenId]) {
-  require state.is_sound() and state.sheet.themes.has(theme_name) and chain.size >= 2
-  require every i in 1..chain.size {
-    state.sheet.tokens.row(chain[i - 1]) is some(token)
-      and refers_to(token.definition_in(state.sheet.themes[theme_name]), chain[i])
-  }
-
-  claim chain[0] != chain[chain.size - 1]
-
-  if state.palettes.row(theme_name) is some(found) {
-    prove every i in 1..chain.size {
-      found.values.position(chain[i]) is some(earlier)
-        and found.values.position(chain[i - 1]) is some(later)
-        and earlier < later
-    }
-
-    prove every i in 1..chain.size {
-      found.values.position(chain[i]) is some(earlier)
-        and found.values.position(chain[0]) is some(first)
-        and earlier < first
-    }
-  }
 }

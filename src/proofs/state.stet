@@ -1,0 +1,80 @@
+// Lemmas about a sound State.
+part of state
+
+// **No cycles.** In no theme does a chain of references lead back to where it began.
+pub proof fn no_chain_is_circular(state: State, theme_name: Name, chain: [TokenId]) {
+  require state.is_sound() and state.sheet.themes.has(theme_name) and chain.size >= 2
+  require every i in 1..chain.size {
+    state.sheet.tokens.row(chain[i - 1]) is some(token)
+      and refers_to(token.definition_in(state.sheet.themes[theme_name]), chain[i])
+  }
+
+  claim chain[0] != chain[chain.size - 1]
+
+  if state.palettes.row(theme_name) is some(found) {
+    prove every i in 1..chain.size {
+      found.values.position(chain[i]) is some(earlier)
+        and found.values.position(chain[i - 1]) is some(later)
+        and earlier < later
+    }
+
+    prove every i in 1..chain.size {
+      found.values.position(chain[i]) is some(earlier)
+        and found.values.position(chain[0]) is some(first)
+        and earlier < first
+    }
+  }
+}
+
+proof fn renames_keep_results(before: State, after: State) {
+  require before.is_sound() and after.is_sound() and after.sheet.only_renames(before.sheet)
+  claim after.keeps_results_of(before)
+
+  prove every theme_name: Name {
+    every id: TokenId {
+      if before.palettes.row(theme_name) is some(first)
+          and after.palettes.row(theme_name) is some(second)
+          and first.values.has(id) {
+        first.values.get(id) == second.values.get(id)
+      }
+    }
+  } by {
+    if before.palettes.row(theme_name) is some(first)
+        and after.palettes.row(theme_name) is some(second) {
+      same_value(
+        before.sheet,
+        after.sheet,
+        before.sheet.themes[theme_name],
+        first.values,
+        second.values,
+        id,
+      )
+    }
+  }
+}
+
+// This goes by induction on a token's position, since all that it refers to comes before it.
+proof fn same_value(
+  before: Sheet,
+  after: Sheet,
+  theme: Theme,
+  first: Map<TokenId, Value>,
+  second: Map<TokenId, Value>,
+  id: TokenId,
+) {
+  require after.only_renames(before) and fits(first, before, theme) and fits(second, after, theme)
+  require first.has(id)
+  claim first.get(id) == second.get(id)
+  decreases first.position(id) else 0
+
+  if before.tokens.row(id) is some(was) and after.tokens.row(id) is some(now) {
+    prove identical(now.definition_in(theme), was.definition_in(theme))
+    prove every other: TokenId {
+      if refers_to(was.definition_in(theme), other) { first.get(other) == second.get(other) }
+    } by {
+      same_value(before, after, theme, first, second, other)
+    }
+
+    expression.only_references_matter(was.definition_in(theme), first, second)
+  }
+}
