@@ -86,13 +86,7 @@ pub fn State.apply(edit self, steps: [Step]) {
     renames_keep_results(old self, self)
   }
 
-  for done, step in steps {
-    invariant if steps[..done].all(each => each is :rename(_, _)) {
-      @sheet.only_renames(old @sheet)
-    }
-
-    @sheet.apply(step)
-  }
+  for step in steps { @sheet.apply(step) }
 
   @sheet.check_override_quota()
   @resolve_themes()

@@ -17,12 +17,6 @@ pub proof fn no_chain_is_circular(state: State, theme_name: Name, chain: [TokenI
         and found.values.position(chain[i - 1]) is some(later)
         and earlier < later
     }
-
-    prove every i in 1..chain.size {
-      found.values.position(chain[i]) is some(earlier)
-        and found.values.position(chain[0]) is some(first)
-        and earlier < first
-    }
   }
 }
 
@@ -68,7 +62,6 @@ proof fn same_value(
   decreases first.position(id) else 0
 
   if before.tokens.row(id) is some(was) and after.tokens.row(id) is some(now) {
-    prove identical(now.definition_in(theme), was.definition_in(theme))
     prove every other: TokenId {
       if refers_to(was.definition_in(theme), other) { first.get(other) == second.get(other) }
     } by {
