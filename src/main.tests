@@ -32,6 +32,25 @@ test "confirmed edits survive a power failure" {
   })
 }
 
+test "the themes can be read after a restart on a full disk" {
+  with_server(() => {
+    expect send("before", "SIZE gap 8px; THEME dark base") == "OK"
+
+    send_sigterm()
+    set_disk_fault(:full)
+    start([])
+    expect send("after", "WATCH dark gap") == "OK 1\ngap 8px"
+  })
+}
+
+test "an edit whose line is cut off by a dropped connection isn't made" {
+  with_server(() => {
+    expect write_bytes("ann", "COLOR ink #123", 1s).bytes() == ""
+    scenarios.close("ann")
+    expect send("bo", "SHOW base") == "OK 0"
+  })
+}
+
 test "a refusal keeps the connection, but a line that isn't a command closes it" {
   with_server(() => {
     expect send("ann", "COLOR ink 8px\r\n\nSHOW base")
