@@ -14,3 +14,19 @@
 5. A patched preview always matches one that's freshly connected.
 6. A preview is sent only the values that it uses, and only when they really changed.
 7. An edit that was confirmed is never lost.
+
+## Other rules
+- A value is a color or a size for good, and is the same kind in every theme.
+- A step can only name what exists by then, so within an edit, add a value before referring to it.
+- A reference counts toward a cycle even if it has no weight, as in a blend of 0%. An override that refers to its own name is a cycle too, and doesn't mean the parent's value.
+- If several themes have a problem, the refusal names the one that was added first.
+- Each blend rounds its channels to the nearest whole number, with ties going up. Each scale rounds to four places, with ties going away from zero.
+- Sizes in different units are different results, even `0px` and `0em`.
+- A contrast ratio is rounded down to two places, so 4.499 doesn't meet 4.5. Declaring a pair again replaces its ratio.
+- A former name works wherever the current one does, and no other value can take it. Removing a value frees all of its names.
+- A preview that was already watching a rename's new name is sent its value, since that name was unset.
+- Previews don't keep a value or a former name from being removed. They're sent `unset`.
+- A preview that falls behind gets one patch for several edits, and none for a value that changed and changed back.
+- When two editors set the same value, the later edit wins.
+- A theme's name and parent never change.
+- A connection is closed after an hour's silence unless it's watching, if a line takes over 30 seconds to arrive, or if it reads nothing that it's sent for a minute.
