@@ -29,6 +29,12 @@ const whole = 10_000  // 100%, in a Percent's units.
 
 // Moves `share` of the way from one color to the other, in sRGB.
 pub fn blend(from: Color, to: Color, share: Percent) -> Color {
+  claim min(from.red, to.red) <= result.red <= max(from.red, to.red)
+  claim min(from.green, to.green) <= result.green <= max(from.green, to.green)
+  claim min(from.blue, to.blue) <= result.blue <= max(from.blue, to.blue)
+  claim if share == 0 { result == from }
+  claim if share == 100 { result == to }
+
   Color {
     red: blend_channel(from.red, to.red, share),
     green: blend_channel(from.green, to.green, share),
@@ -37,10 +43,6 @@ pub fn blend(from: Color, to: Color, share: Percent) -> Color {
 }
 
 fn blend_channel(from: u8, to: u8, share: Percent) -> u8 {
-  claim min(from, to) <= result <= max(from, to)
-  claim if share == 0 { result == from }
-  claim if share == 100 { result == to }
-
   u8((Int(from) * (whole - share.units) + Int(to) * share.units + whole / 2) / whole)
 }
 
