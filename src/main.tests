@@ -238,12 +238,17 @@ test "a preview gets its patches after a day's silence, and while it's partway t
   })
 }
 
+// Adds sizes that follow `gap`, and returns a request to watch them. Each patch of them takes 35
+// KB, so a connection that isn't read is full after two.
+fn add_long_names() -> Text {
+  names = List.filled_by(500, i => "s{i}".pad_end(64, '_'))
+  expect send("ann", names.map(name => "SIZE {name} gap").join(";")) == "OK"
+  "WATCH dark {names.join(" ")}"
+}
+
 test "a preview that stops reading holds nobody up, and then skips to the latest values" {
   with_site(() => {
-    // Each patch takes 35 KB, so the connection is full after two.
-    names = List.filled_by(500, i => "s{i}".pad_end(64, '_'))
-    expect send("ann", names.map(name => "SIZE {name} gap").join(";")) == "OK"
-    watch = "WATCH dark {names.join(" ")}"
+    watch = add_long_names()
     first = send("slow", watch)
     for size in 10..20 { expect send("ann", "SET base gap {size}px") == "OK" }
 
@@ -289,5 +294,46 @@ test "a preview that opens while two people edit ends up matching a fresh one" {
     fresh = send("fresh", watch)
     expect fresh == "OK 3\nink #222222\nmuted #747474\ngap 8px"
     expect patched("{replies[0]}\n{receive("sports")}") == patched(fresh)
+  })
+}
+
+// ## Time limits
+
+fn is_closed(connection: Str) -> Bool { write_bytes(connection, "", 100ms).is_closed() }
+
+test "a connection that isn't watching is closed after an hour's silence, and no sooner" {
+  with_site(() => {
+    expect send("bo", each("PAIRS", "WATCH dark gap\nREMOVE-THEME dark")).starts_with("OK 1")
+    wait(1h - 5s)
+    expect not is_closed("bo")
+    wait(10s)
+    expect is_closed("bo")
+  })
+}
+
+test "a line has 30 seconds to arrive, however it trickles in and whatever is sent meanwhile" {
+  with_site(() => {
+    expect send("bo", each("PAIRS", "WATCH base ink", "WATCH base gap")).starts_with("OK 1")
+    expect not write_bytes("bo", "SET base ink #111", 100ms).is_closed()
+    for size in 1..=3 {
+      wait(9s)
+      expect send("ann", "SET base gap {size}px") == "OK"
+      expect not write_bytes("bo", " ", 100ms).is_closed()
+    }
+
+    wait(4s)
+    expect is_closed("bo")
+    expect send("ann", "WATCH base ink") == "OK 1\nink #000000"
+  })
+}
+
+test "a preview that reads nothing for a minute is closed, and no sooner" {
+  with_site(() => {
+    expect send("slow", add_long_names()).starts_with("OK 500\n")
+    for size in 10..14 { expect send("ann", "SET base gap {size}px") == "OK" }
+
+    pause = each(55s, 65s)
+    wait(pause)
+    expect is_closed("slow") == (pause > 1m)
   })
 }
