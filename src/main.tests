@@ -19,6 +19,21 @@ fn receive(connection: Str) -> Text {
   write_bytes(connection, "", 1s).bytes().utf8_lossy().trim_end()
 }
 
+const unsaved = "ERR unsaved the edit wasn't saved"
+const unsure = "ERR unsure the edit may or may not have been saved"
+
+type Stop = sigterm | kill | power_loss
+
+fn restart(stop: Stop) {
+  match stop {
+    :sigterm => send_sigterm()
+    :kill => scenarios.kill()
+    :power_loss => power_loss()
+  }
+
+  start([])
+}
+
 test "confirmed edits survive a power failure" {
   with_server(() => {
     expect send("before", "COLOR ink #111") == "OK"
@@ -83,22 +98,47 @@ test "an edit that's refused partway changes nothing" {
 }
 
 // This runs many times, with a crash, a power loss or a bad disk at each write and sync in turn.
-test "whatever fails, an edit is kept whole or not at all, and a confirmed one is kept" {
+test "whatever fails, an edit is kept whole or not at all, and as its reply said" {
   with_server(() => {
     expect send("ann", "COLOR ink #000; COLOR paper #fff; PAIR ink paper") == "OK"
     reply = simulate(() => send("ann", "SET base ink #fff; SET base paper #000"))
 
+    saved = "OK 2\nink #ffffff base #ffffff\npaper #000000 base #000000"
+    dropped = "OK 2\nink #000000 base #000000\npaper #ffffff base #ffffff"
     listing = send("bo", "SHOW base")
-    was_saved = listing == "OK 2\nink #ffffff base #ffffff\npaper #000000 base #000000"
-    was_dropped = listing == "OK 2\nink #000000 base #000000\npaper #ffffff base #ffffff"
-    expect was_saved or (was_dropped and reply != "OK")
+    expect ["OK", unsaved, unsure, ""].has(reply)
+    expect (listing == saved and reply != unsaved) or (listing == dropped and reply != "OK")
+
+    // Once a later edit is confirmed, not even a power failure can change the outcome.
+    expect send("bo", "THEME dark base") == "OK"
+    restart(:power_loss)
+    expect send("cy", "SHOW dark") == listing
+  })
+}
+
+test "an edit that was written but couldn't be synced is answered `unsure`" {
+  with_server(() => {
+    set_disk_fault(:error)
+    expect send("ann", "COLOR ink #111") == unsure
+  })
+}
+
+test "an edit that was answered `unsaved` doesn't turn up after a restart" {
+  with_server(() => {
+    expect send("ann", "SIZE gap 8px") == "OK"
+    set_disk_fault(:full)
+    expect send("ann", "SET base gap 9px") == unsaved
+
+    set_disk_fault(:ok)
+    restart(each(Stop.all))
+    expect send("bo", "SHOW base") == "OK 1\ngap 8px base 8px"
   })
 }
 
 test "an edit that can't be saved isn't seen" {
   with_server(() => {
     set_disk_fault(:full)
-    expect send("ann", "COLOR ink #111") == "ERR unsaved the edit wasn't saved"
+    expect send("ann", "COLOR ink #111") == unsaved
     expect send("bo", "SHOW base") == "OK 0"
 
     set_disk_fault(:ok)
@@ -262,7 +302,7 @@ test "a preview isn't sent an edit that couldn't be saved" {
   with_site(() => {
     expect send("dark", "WATCH dark gap") == "OK 1\ngap 8px"
     set_disk_fault(:full)
-    expect send("ann", "SET base gap 9px") == "ERR unsaved the edit wasn't saved"
+    expect send("ann", "SET base gap 9px") == unsaved
     expect receive("dark") == ""
     expect send("fresh", "WATCH dark gap") == "OK 1\ngap 8px"
   })
