@@ -47,6 +47,31 @@ test "confirmed edits survive a power failure" {
   })
 }
 
+test "pairs, former names and the order of themes survive a restart, and still apply" {
+  with_server(() => {
+    for line in [
+      "COLOR ink #000; COLOR paper #fff; PAIR ink paper 7; PAIR paper ink; SIZE gap 8px",
+      "THEME old base; THEME sports base; THEME dark base; THEME live sports; REMOVE-THEME old",
+      "RENAME ink text; RENAME ink body; RENAME paper page; FORGET paper; UNPAIR page ink",
+    ] {
+      expect send("before", line) == "OK"
+    }
+
+    restart(each(Stop.all))
+    expect send("after", "PAIRS") == "OK 1\nbody page 7.00"
+    expect send("after", "FORMER") == "OK 2\nink body\ntext body"
+    expect send("after", "THEMES") == "OK 4\nbase\nsports base\ndark base\nlive sports"
+    expect send("after", "SET dark ink #666; SET sports text #666")
+      == "ERR contrast sports: body #666666 on page #ffffff is 5.74, and needs 7.00"
+
+    // A new value doesn't take an old one's place, and a removed one frees all of its names.
+    expect send("after", "SIZE text 1px") == "ERR exists text is taken"
+    expect send("after", "SIZE paper 2px; UNPAIR ink page; REMOVE body; SIZE text 1px") == "OK"
+    expect send("after", "WATCH live ink text page paper gap")
+      == "OK 5\nink unset\ntext 1px\npage #ffffff\npaper 2px\ngap 8px"
+  })
+}
+
 test "the themes can be read after a restart on a full disk" {
   with_server(() => {
     expect send("before", "SIZE gap 8px; THEME dark base") == "OK"
