@@ -6,65 +6,61 @@ import ./name { Name }
 import ./preview { Preview }
 import ./state { State }
 
-// With so few of each, edits often collide. Every color is a gray, so one number stands for it.
-const names: List<Text> = ["a", "b", "c", "d", "e"]
-const themes: List<Text> = ["base", "sports", "opinion", "dark"]
-const grays: List<Int> = [0, 1, 118, 119, 254, 255]
+type Kind = color | size
 
-type Formula = gray(Int) | same_as(Text) | mix(Text, Text, percent: Int)
+// Amounts and factors are in ten-thousandths, and percentages and ratios in hundredths.
+type Outcome = color(channels: List<Int>) | size(amount: Int, unit: Text)
+
+type Formula =
+  | given(Outcome)
+  | same_as(Text)
+  | mix(Formula, Formula, percent: Int)
+  | times(Formula, factor: Int)
 
 type Action =
-  | add(name: Text, formula: Formula)
+  | add(kind: Kind, name: Text, formula: Formula)
   | set(theme: Text, name: Text, formula: Formula)
   | inherit(theme: Text, name: Text)
   | rename(name: Text, new_name: Text)
   | forget(name: Text)
+  | remove(name: Text)
   | add_theme(theme: Text, parent: Text)
   | remove_theme(theme: Text)
-  | pair(text: Text, background: Text)
+  | pair(text: Text, background: Text, ratio: Int?)
   | unpair(text: Text, background: Text)
 
-fn random_action() -> Action {
-  (theme, name, other) = (sim.one_of(themes), sim.one_of(names), sim.one_of(names))
-  formula: Formula = match Sim.below(4) {
-    0 => :same_as(other)
-    1 => :mix(other, sim.one_of(names), Sim.below(101))
-    else => :gray(sim.one_of(grays))
-  }
+fn decimal(units: Int, places: Size) -> Text {
+  (F64(units) / F64(10.pow(places))).to_fixed(places).without_trailing_zeros()
+}
 
-  match Sim.below(16) {
-    0 => :add(name, formula)
-    1 | 2 => :inherit(theme, name)
-    3 => :rename(name, other)
-    4 => :forget(name)
-    5 | 6 => :add_theme(theme, sim.one_of(themes))
-    7 => :remove_theme(theme)
-    8 => :pair(name, other)
-    9 => :unpair(name, other)
-    else => :set(theme, name, formula)
+fn Outcome.text(self) -> Text {
+  match self {
+    :color(channels) => "#{channels.map(level => level.hex(2)).join("")}"
+    :size(amount, unit) => "{decimal(amount, 4)}{unit}"
   }
 }
 
-fn css(gray: Int) -> Text { "#{gray.hex(2).repeat(3)}" }
-
 fn Formula.text(self) -> Text {
   match self {
-    :gray(gray) => css(gray)
+    :given(outcome) => outcome.text()
     :same_as(name) => name
-    :mix(from, to, percent) => "blend({from}, {to}, {percent}%)"
+    :mix(from, to, percent) => "blend({from.text()}, {to.text()}, {decimal(percent, 2)}%)"
+    :times(size, factor) => "scale({size.text()}, {decimal(factor, 4)})"
   }
 }
 
 fn Action.text(self) -> Text {
   match self {
-    :add(name, formula) => "COLOR {name} {formula.text()}"
+    :add(kind, name, formula) => "{kind.name.upper_ascii()} {name} {formula.text()}"
     :set(theme, name, formula) => "SET {theme} {name} {formula.text()}"
     :inherit(theme, name) => "INHERIT {theme} {name}"
     :rename(name, new_name) => "RENAME {name} {new_name}"
     :forget(name) => "FORGET {name}"
+    :remove(name) => "REMOVE {name}"
     :add_theme(theme, parent) => "THEME {theme} {parent}"
     :remove_theme(theme) => "REMOVE-THEME {theme}"
-    :pair(text, background) => "PAIR {text} {background}"
+    :pair(text, background, none) => "PAIR {text} {background}"
+    :pair(text, background, some(ratio)) => "PAIR {text} {background} {decimal(ratio, 2)}"
     :unpair(text, background) => "UNPAIR {text} {background}"
   }
 }
@@ -73,68 +69,83 @@ fn Action.text(self) -> Text {
 
 // Everything is kept under a value's key, which is a text that no client sees.
 type Model {
-  keys: Map<Text, Text> = Map(),     // By each name that works.
+  keys: Map<Text, Text> = Map(),  // By each name that works.
   current: Map<Text, Text> = Map(),  // Each key's current name.
-  parents: Map<Text, Text> = Map.of_pairs([("base", "")]),
+  kinds: Map<Text, Kind> = Map(),  // By every key that there has ever been.
+  parents: Map<Text, Text> = Map.of_pairs([("base", "")]),  // In the order that they were added.
   formulas: Map<(Text, Text), Formula> = Map(),  // By theme and key.
-  pairs: Set<(Text, Text)> = Set(),
+  ratios: Map<(Text, Text), Int> = Map(),  // By the keys of text and background.
 }
 
-type Invalid {}
+type Reason = missing | exists | used | kind | range | cycle | contrast
 
-fn ensure(holds: Bool) {
-  if not holds { fail Invalid {} }
+fn ensure(holds: Bool, reason: Reason) {
+  if not holds { fail reason }
 }
 
-fn Model.key(self, name: Text) -> Text { @keys.get(name) else fail Invalid {} }
+fn Model.key(self, name: Text) -> Text { @keys.get(name) else fail Reason.missing }
+
+fn Model.color_key(self, name: Text) -> Text {
+  ensure(@kinds[@key(name)] is :color, :kind)
+  @key(name)
+}
 
 fn Model.with_keys(self, formula: Formula) -> Formula {
   match formula {
-    :gray(_) => formula
+    :given(_) => formula
     :same_as(name) => :same_as(@key(name))
-    :mix(from, to, percent) => :mix(@key(from), @key(to), percent)
+    :mix(from, to, percent) => :mix(@with_keys(from), @with_keys(to), percent)
+    :times(size, factor) => :times(@with_keys(size), factor)
   }
 }
 
 fn Model.act(edit self, action: Action) {
   match action {
-    :add(name, formula) => {
-      ensure(not @keys.has(name))
-      key = "key {@current.size}"
+    :add(kind, name, formula) => {
+      ensure(not @keys.has(name), :exists)
+      key = "key {@kinds.size}"
       @keys[name] = key
       @current[key] = name
+      @kinds[key] = kind
       @formulas[("base", key)] = @with_keys(formula)
     }
     :set(theme, name, formula) => {
-      ensure(@parents.has(theme))
+      ensure(@parents.has(theme), :missing)
       @formulas[(theme, @key(name))] = @with_keys(formula)
     }
     :inherit(theme, name) =>
-      ensure(theme != "base" and @formulas.swap_remove((theme, @key(name))) is not none)
+      ensure(theme != "base" and @formulas.swap_remove((theme, @key(name))) is not none, :missing)
     :rename(name, new_name) => {
       key = @key(name)
-      ensure(@keys.get_or_insert(new_name, key) == key)
+      ensure(@keys.get_or_insert(new_name, key) == key, :exists)
       @current[key] = new_name
     }
     :forget(name) => {
-      ensure(@current[@key(name)] != name)
+      ensure(@current[@key(name)] != name, :used)
       @keys.swap_remove(name)
     }
+    :remove(name) => {
+      key = @key(name)
+      ensure(not @ratios.any((pair, _) => pair.0 == key or pair.1 == key), :used)
+      @keys.retain((_, owner) => owner != key)
+      @current.swap_remove(key)
+      @formulas.retain((place, _) => place.1 != key)
+    }
     :add_theme(theme, parent) => {
-      ensure(@parents.has(parent) and not @parents.has(theme))
+      ensure(not @parents.has(theme), :exists)
+      ensure(@parents.has(parent), :missing)
       @parents[theme] = parent
     }
     :remove_theme(theme) => {
-      ensure(theme != "base" and not @parents.values().has(theme))
-      ensure(@parents.swap_remove(theme) is not none)
+      ensure(@parents.has(theme), :missing)
+      ensure(theme != "base" and not @parents.values().has(theme), :used)
+      @parents.retain((other, _) => other != theme)
       @formulas.retain((place, _) => place.0 != theme)
     }
-    :pair(text, background) => @pairs.add((@key(text), @key(background)))
-    :unpair(text, background) => {
-      pair = (@key(text), @key(background))
-      ensure(@pairs.has(pair))
-      @pairs.swap_remove(pair)
-    }
+    :pair(text, background, ratio) =>
+      @ratios[(@color_key(text), @color_key(background))] = ratio else 450
+    :unpair(text, background) =>
+      ensure(@ratios.swap_remove((@key(text), @key(background))) is not none, :missing)
   }
 }
 
@@ -142,60 +153,185 @@ fn Model.formula(self, theme: Text, key: Text) -> Formula {
   @formulas.get((theme, key)) else @formula(@parents[theme], key)
 }
 
-// Returns none if the references go on for longer than they could without a cycle.
-fn Model.gray(self, theme: Text, key: Text, depth: Int = 0) -> Int? {
-  if depth > names.size { return none }
-  match @formula(theme, key) {
-    :gray(gray) => gray
-    :same_as(other) => @gray(theme, other, depth + 1)
+// `path` is the keys whose references led to this formula.
+fn Model.is_circular(self, theme: Text, formula: Formula, path: [Text]) -> Bool {
+  match formula {
+    :given(_) => false
+    :same_as(key) => path.has(key)
+      or (@current.has(key) and @is_circular(theme, @formula(theme, key), path + [key]))
+    :mix(from, to, _) => @is_circular(theme, from, path) or @is_circular(theme, to, path)
+    :times(size, _) => @is_circular(theme, size, path)
+  }
+}
+
+fn nearest(number: F64) -> Int { number.round().to_int() else panic("that's a small number") }
+
+// The theme mustn't have a cycle.
+fn Model.outcome(self, theme: Text, key: Text) -> Outcome {
+  ensure(@current.has(key), :used)
+  outcome = @work_out(theme, @formula(theme, key))
+  ensure((outcome is :color(_)) == (@kinds[key] is :color), :kind)
+  outcome
+}
+
+fn Model.work_out(self, theme: Text, formula: Formula) -> Outcome {
+  match formula {
+    :given(outcome) => outcome
+    :same_as(key) => @outcome(theme, key)
     :mix(from, to, percent) => {
-      (first, second) = (try @gray(theme, from, depth + 1), try @gray(theme, to, depth + 1))
-      (F64(first) + F64((second - first) * percent) / 100.0).round().to_int()
+      :color(first) = @work_out(theme, from) else fail Reason.kind
+      :color(second) = @work_out(theme, to) else fail Reason.kind
+      :color(List.filled_by(3, i => {
+        nearest(F64(first[i]) + F64((second[i] - first[i]) * percent) / 10_000.0)
+      }))
+    }
+    :times(size, factor) => {
+      :size(amount, unit) = @work_out(theme, size) else fail Reason.kind
+      scaled = nearest(F64(amount) * F64(factor) / 10_000.0)
+      ensure(scaled.abs() <= 1_000_000 * 10_000, :range)
+      :size(scaled, unit)
     }
   }
 }
 
-fn luminance(gray: Int) -> F64 {
-  c = F64(gray) / 255.0
-  if c <= 0.04045 { c / 12.92 } else { ((c + 0.055) / 1.055).pow(2.4) }
+fn luminance(outcome: Outcome) -> F64 {
+  :color(channels) = outcome else panic("only colors are paired")
+  light = channels.map(level => {
+    c = F64(level) / 255.0
+    if c <= 0.04045 { c / 12.92 } else { ((c + 0.055) / 1.055).pow(2.4) }
+  })
+
+  0.2126 * light[0] + 0.7152 * light[1] + 0.0722 * light[2]
 }
 
-fn Model.trouble_in(self, theme: Text) -> Text? {
-  if @current.any((key, _) => @gray(theme, key) is none) { return "cycle" }
-  for (text, background) in @pairs {
-    light =
-      [text, background].map(key => luminance(@gray(theme, key) else panic("no cycle")) + 0.05)
-    if max(light[0] / light[1], light[1] / light[0]) < 4.5 { return "contrast" }
+// Several values may each have a problem of their own, and a refusal may give any one of those.
+fn Model.problems_in(self, theme: Text) -> List<Reason> {
+  if @current.any((key, _) => @is_circular(theme, :same_as(key), [])) { return [:cycle] }
+
+  var problems = List<Reason>()
+  for key, _ in @current {
+    _ = @outcome(theme, key) catch reason { problems.push(reason) }
   }
 
-  none
+  if not problems.is_empty() { return problems }
+
+  for (text, background), ratio in @ratios {
+    light = [text, background].map(key => luminance(@outcome(theme, key)) + 0.05)
+
+    // The allowance is for floats, in which black on white needn't come to quite 21.
+    if max(light[0] / light[1], light[1] / light[0]) + 1e-9 < F64(ratio) / 100.0 {
+      return [:contrast]
+    }
+  }
+
+  []
 }
 
 // Makes the edit if it's right to, and checks the workbench's reply to it.
 fn Model.judge(edit self, actions: [Action], reply: Str) {
   var draft = copy self
   for action in actions {
-    draft.act(action) catch _ {
-      expect reply.words().get(1) is some("missing" | "exists" | "used")
+    draft.act(action) catch reason {
+      expect reply.starts_with("ERR {reason.name} ")
       return
     }
   }
 
-  refusals = draft.parents.filter_map((theme, _) => "ERR {try draft.trouble_in(theme)} {theme}:")
-  if refusals.is_empty() {
-    expect reply == "OK"
-    self = draft
-  } else {
-    expect refusals.any(refusal => reply.starts_with(refusal))
+  for theme, _ in draft.parents {
+    refusals = draft.problems_in(theme).map(reason => "ERR {reason.name} {theme}:")
+    if not refusals.is_empty() {
+      expect refusals.any(refusal => reply.starts_with(refusal))
+      return
+    }
   }
+
+  expect reply == "OK"
+  self = draft
 }
 
 // The lines that a fresh preview gets.
 fn Model.view(self, theme: Text, used: [Text]) -> List<Text> {
   used.map(name => {
     key = @keys.get(name) else return "{name} unset"
-    "{name} {css(@gray(theme, key) else panic("no cycle"))}"
+    "{name} {@outcome(theme, key).text()}"
   })
+}
+
+// ## Random edits
+
+// With so few of each, edits often collide.
+const names: List<Text> = ["a", "b", "c", "d", "e", "f", "g", "h"]
+const themes: List<Text> = ["base", "sports", "opinion", "dark", "live"]
+
+// On white, 118 just meets a ratio of 4.5, and 119 just misses it.
+const grays: List<Int> = [0, 1, 118, 119, 254, 255]
+const ratios: List<Int?> = [none, none, 300, 454, 455, 700, 2100]
+const amounts: List<Int> = [0, 1, -1, 12_500, 80_000, -200, 10_000_000, 10_000_000_000]
+const factors: List<Int> = [0, 5_000, -5_000, 10_000, 10_001, 15_000, 3_333, 10_000_000]
+
+const first_edit: List<Action> = [
+  :add(:color, "a", :given(:color([0, 0, 0]))),
+  :add(:color, "b", :given(:color([255, 255, 255]))),
+  :add(:color, "c", :same_as("a")),
+  :add(:size, "d", :given(:size(80_000, "px"))),
+  :add(:size, "e", :times(:same_as("d"), 15_000)),
+  :pair("c", "b", none),
+]
+
+// Most edits would be refused at once if they were drawn blindly, so this usually picks what fits.
+fn usually(fitting: [Text], all: [Text]) -> Text {
+  sim.one_of(if fitting.is_empty() or Sim.below(8) == 0 { all } else { fitting })
+}
+
+fn Model.random_name(self, kind: Kind) -> Text {
+  usually(names.filter(name => @keys.get(name) is some(key) and @kinds[key] == kind), names)
+}
+
+fn Model.random_formula(self, kind: Kind, depth: Int = 0) -> Formula {
+  match (kind, Sim.below(8)) {
+    (_, 0..=2) => :same_as(@random_name(kind))
+    (:color, 3 | 4) if depth < 2 => {
+      percent = sim.one_of([0, 5_000, 10_000, Sim.below(10_001)])
+      :mix(@random_formula(kind, depth + 1), @random_formula(kind, depth + 1), percent)
+    }
+    (:color, 5 | 6) => :given(:color(List.filled(3, sim.one_of(grays))))
+    (:color, _) => :given(:color(List.filled_by(3, _ => Sim.below(256))))
+    (:size, 3 | 4) if depth < 2 => :times(@random_formula(kind, depth + 1), sim.one_of(factors))
+    (:size, _) => :given(:size(sim.one_of(amounts), sim.one_of(["px", "rem", "em"])))
+  }
+}
+
+fn Model.random_action(self) -> Action {
+  kind = sim.one_of(Kind.all)
+  (theme, name) = (usually(@parents.keys(), themes), @random_name(kind))
+  new_name = usually(names.filter(candidate => not @keys.has(candidate)), names)
+  defined_here = @keys.keys().filter(candidate => @formulas.has((theme, @keys[candidate])))
+  match Sim.below(20) {
+    0 | 1 => :add(kind, new_name, @random_formula(kind))
+    2 => :inherit(theme, usually(defined_here, names))
+    3 | 4 => :rename(name, sim.one_of([new_name, @random_name(kind)]))
+    5 => :forget(usually(@keys.keys().filter(former => @current[@keys[former]] != former), names))
+    6 | 7 => :remove(name)
+    8 | 9 => :add_theme(sim.one_of(themes), theme)
+    10 => :remove_theme(theme)
+    11 | 12 => :pair(@random_name(:color), @random_name(:color), sim.one_of(ratios))
+    13 if not @ratios.is_empty() => {
+      (text, background) = sim.one_of(@ratios.keys())
+      :unpair(usually([@current[text]], names), usually([@current[background]], names))
+    }
+    else => :set(theme, name, @random_formula(kind))
+  }
+}
+
+// Sends one edit, and judges the reply.
+fn Model.try_edit(edit self, ask: fn(Str) -> Text) {
+  actions = if @kinds.is_empty() {
+    first_edit
+  } else {
+    List.filled_by(sim.one_of([1, 1, 2, 3]), _ => @random_action())
+  }
+
+  @judge(actions, ask(actions.map(action => action.text()).join("; ")))
 }
 
 // ## The comparison
@@ -220,20 +356,8 @@ fn Client.catch_up(edit self, state: State, model: Model) {
 
 test "edits are judged, and previews are patched, just as the model says" (_seed: u64) {
   var state = state_after([]), model = Model {}, clients = List<Client>()
-  start: List<Action> = [
-    :add("a", :gray(0)),
-    :add("b", :gray(255)),
-    :add("c", :same_as("a")),
-    :pair("c", "b"),
-  ]
   for round in 0..100 {
-    actions = if round == 0 {
-      start
-    } else {
-      List.filled_by(1 + Sim.below(2), _ => random_action())
-    }
-
-    model.judge(actions, send(edit state, actions.map(action => action.text()).join("; ")))
+    model.try_edit(line => send(edit state, line))
 
     clients.retain(client => model.parents.has(client.preview.theme))
     for edit client in clients {
