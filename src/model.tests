@@ -90,14 +90,16 @@ fn Model.color_key(self, name: Text) -> Text {
   @key(name)
 }
 
-fn Model.with_keys(self, formula: Formula) -> Formula {
-  match formula {
-    :given(_) => formula
-    :same_as(name) => :same_as(@key(name))
-    :mix(from, to, percent) => :mix(@with_keys(from), @with_keys(to), percent)
-    :times(size, factor) => :times(@with_keys(size), factor)
+fn Formula.renamed(self, new_name: fn(Text) -> Text fails Reason) -> Formula {
+  match self {
+    :given(_) => self
+    :same_as(name) => :same_as(new_name(name))
+    :mix(from, to, percent) => :mix(from.renamed(new_name), to.renamed(new_name), percent)
+    :times(size, factor) => :times(size.renamed(new_name), factor)
   }
 }
+
+fn Model.with_keys(self, formula: Formula) -> Formula { formula.renamed(name => @key(name)) }
 
 fn Model.act(edit self, action: Action) {
   match action {
@@ -257,6 +259,38 @@ fn Model.view(self, theme: Text, used: [Text]) -> List<Text> {
   })
 }
 
+fn Model.source(self, theme: Text, key: Text) -> Text {
+  if @formulas.has((theme, key)) { theme } else { @source(@parents[theme], key) }
+}
+
+fn listing(lines: [Text]) -> Text { (["OK {lines.size}"] + lines).join("\n") }
+
+// Checks all that the workbench can list, so that no step can change what it doesn't name.
+fn Model.check_listings(self, ask: fn(Str) -> Text) {
+  expect ask("THEMES") == listing(@parents.map((theme, parent) => "{theme} {parent}".trim_end()))
+
+  pairs = @ratios.map(((text, background), ratio) => {
+    "{@current[text]} {@current[background]} {(F64(ratio) / 100.0).to_fixed(2)}"
+  })
+
+  expect ask("PAIRS") == listing(pairs.sorted())
+
+  former = @keys.filter_map((name, key) => {
+    if @current[key] == name { none } else { "{name} {@current[key]}" }
+  })
+
+  expect ask("FORMER") == listing(former.sorted())
+
+  for theme, _ in @parents {
+    values = @current.map((key, name) => {
+      formula = @formula(theme, key).renamed(other => @current[other])
+      "{name} {@outcome(theme, key).text()} {@source(theme, key)} {formula.text()}"
+    })
+
+    expect ask("SHOW {theme}") == listing(values.sorted())
+  }
+}
+
 // ## Random edits
 
 // With so few of each, edits often collide.
@@ -358,6 +392,7 @@ test "edits are judged, and previews are patched, just as the model says" (_seed
   var state = state_after([]), model = Model {}, clients = List<Client>()
   for round in 0..100 {
     model.try_edit(line => send(edit state, line))
+    model.check_listings(line => send(edit state, line))
 
     clients.retain(client => model.parents.has(client.preview.theme))
     for edit client in clients {
