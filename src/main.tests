@@ -1,8 +1,10 @@
 // These tests run the real main on a simulated network, disk and clock.
+import sim
 import tasks
 import server/scenarios {
   checkpoint, power_loss, send_sigterm, set_disk_fault, start, wait, write_bytes,
 }
+import ./model { listing, Model }
 
 with scenarios
 
@@ -400,5 +402,51 @@ test "a preview that reads nothing for a minute is closed, and no sooner" {
     pause = each(55s, 65s)
     wait(pause)
     expect is_closed("slow") == (pause > 1m)
+  })
+}
+
+// ## Against the model
+
+// A preview's connection, and the lines that the model says it's showing.
+type Watcher { connection: Text, theme: Text, lines: List<Text> }
+
+fn watch_some_theme(connection: Str, expected: Model) -> Watcher {
+  theme = sim.one_of(expected.themes())
+  lines = expected.view(theme, model.names)
+  expect send(connection, "WATCH {theme} {model.names.join(" ")}") == listing(lines)
+  Watcher { connection, theme, lines }
+}
+
+// Checks that it was sent just what the last edit changed. Returns false once its theme is gone.
+fn Watcher.check_news(edit self, expected: Model) -> Bool {
+  news = receive(@connection)
+  if not expected.themes().has(@theme) {
+    expect news == "GONE {@theme}"
+    return false
+  }
+
+  fresh = expected.view(@theme, model.names)
+  changed = fresh.filter(line => not @lines.has(line))
+  expect news == if changed.is_empty() { "" } else { listing(changed, "PATCH") }
+  @lines = fresh
+  true
+}
+
+test "replies and patches are the model's, and a restart changes nothing" (_seed: u64) {
+  with_server(() => {
+    var expected = Model()
+    for run in 0..3 {
+      editor = "editor {run}"
+      var watcher = watch_some_theme("preview {run}", expected)
+      for _ in 0..15 {
+        expected.try_edit(line => send(editor, line))
+        if not watcher.check_news(expected) {
+          watcher = watch_some_theme("preview {run}", expected)
+        }
+      }
+
+      restart(sim.one_of(Stop.all))
+      expected.check_listings(line => send("reader {run}", line))
+    }
   })
 }

@@ -68,7 +68,7 @@ fn Action.text(self) -> Text {
 // ## The model
 
 // Everything is kept under a value's key, which is a text that no client sees.
-type Model {
+pub type Model {
   keys: Map<Text, Text> = Map(),  // By each name that works.
   current: Map<Text, Text> = Map(),  // Each key's current name.
   kinds: Map<Text, Kind> = Map(),  // By every key that there has ever been.
@@ -76,6 +76,10 @@ type Model {
   formulas: Map<(Text, Text), Formula> = Map(),  // By theme and key.
   ratios: Map<(Text, Text), Int> = Map(),  // By the keys of text and background.
 }
+
+pub fn Model.new() -> Model { Model {} }
+
+pub fn Model.themes(self) -> List<Text> { @parents.keys() }
 
 type Reason = missing | exists | used | kind | range | cycle | contrast
 
@@ -252,7 +256,7 @@ fn Model.judge(edit self, actions: [Action], reply: Str) {
 }
 
 // The lines that a fresh preview gets.
-fn Model.view(self, theme: Text, used: [Text]) -> List<Text> {
+pub fn Model.view(self, theme: Text, used: [Text]) -> List<Text> {
   used.map(name => {
     key = @keys.get(name) else return "{name} unset"
     "{name} {@outcome(theme, key).text()}"
@@ -263,10 +267,12 @@ fn Model.source(self, theme: Text, key: Text) -> Text {
   if @formulas.has((theme, key)) { theme } else { @source(@parents[theme], key) }
 }
 
-fn listing(lines: [Text]) -> Text { (["OK {lines.size}"] + lines).join("\n") }
+pub fn listing(lines: [Text], heading: Str = "OK") -> Text {
+  (["{heading} {lines.size}"] + lines).join("\n")
+}
 
 // Checks all that the workbench can list, so that no step can change what it doesn't name.
-fn Model.check_listings(self, ask: fn(Str) -> Text) {
+pub fn Model.check_listings(self, ask: fn(Str) -> Text) {
   expect ask("THEMES") == listing(@parents.map((theme, parent) => "{theme} {parent}".trim_end()))
 
   pairs = @ratios.map(((text, background), ratio) => {
@@ -294,7 +300,7 @@ fn Model.check_listings(self, ask: fn(Str) -> Text) {
 // ## Random edits
 
 // With so few of each, edits often collide.
-const names: List<Text> = ["a", "b", "c", "d", "e", "f", "g", "h"]
+pub const names: List<Text> = ["a", "b", "c", "d", "e", "f", "g", "h"]
 const themes: List<Text> = ["base", "sports", "opinion", "dark", "live"]
 
 // On white, 118 just meets a ratio of 4.5, and 119 just misses it.
@@ -358,7 +364,7 @@ fn Model.random_action(self) -> Action {
 }
 
 // Sends one edit, and judges the reply.
-fn Model.try_edit(edit self, ask: fn(Str) -> Text) {
+pub fn Model.try_edit(edit self, ask: fn(Str) -> Text) {
   actions = if @kinds.is_empty() {
     first_edit
   } else {
@@ -389,7 +395,7 @@ fn Client.catch_up(edit self, state: State, model: Model) {
 }
 
 test "edits are judged, and previews are patched, just as the model says" (_seed: u64) {
-  var state = state_after([]), model = Model {}, clients = List<Client>()
+  var state = state_after([]), model = Model(), clients = List<Client>()
   for round in 0..100 {
     model.try_edit(line => send(edit state, line))
     model.check_listings(line => send(edit state, line))
@@ -400,7 +406,7 @@ test "edits are judged, and previews are patched, just as the model says" (_seed
     }
 
     if round % 5 == 0 {
-      clients.push(connect(state, model, sim.one_of(model.parents.keys())))
+      clients.push(connect(state, model, sim.one_of(model.themes())))
     }
   }
 }
