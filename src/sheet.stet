@@ -1,5 +1,7 @@
 // What the editors have written. A step here checks only its own names and the quotas. Whether the
 // sheet resolves is for state.stet to check, once the edit is complete.
+part validity
+
 import server/store
 import ./contrast
 import ./expression { Definition, Expression, TokenId }
@@ -33,6 +35,7 @@ pub Sheet is store.Tables
 pub fn Sheet.new() -> Sheet { Sheet {} }
 
 pub fn Sheet.apply(edit self, step: Step) {
+  claim if succeeds and (old self).is_valid() { @is_valid() }
   claim if succeeds and step is :rename(_, _) { @only_renames(old self) }
 
   match step {
@@ -70,6 +73,8 @@ fn Sheet.edit_token(edit self, id: TokenId, change: fn(edit Token) fails Refusal
 }
 
 fn Sheet.add_token(edit self, kind: Kind, name: Name, given: Expression<Name>) {
+  claim if succeeds and (old self).is_valid() { @is_valid() }
+
   if @ids.has(name) { fail Refusal(:exists, "{name} is taken") }
   if @tokens.size() >= max_tokens { fail Refusal(:full, "there can be {max_tokens} values") }
 
@@ -81,12 +86,16 @@ fn Sheet.add_token(edit self, kind: Kind, name: Name, given: Expression<Name>) {
 }
 
 fn Sheet.set(edit self, theme_name: Name, name: Name, given: Expression<Name>) {
+  claim if succeeds and (old self).is_valid() { @is_valid() }
+
   _ = @theme(theme_name)
   (id, definition) = (@id_of(name), @bind(given))
   @edit_token(id, token => token.define(theme_name, definition))
 }
 
 fn Sheet.inherit(edit self, theme_name: Name, name: Name) {
+  claim if succeeds and (old self).is_valid() { @is_valid() }
+
   _ = @theme(theme_name)
   @edit_token(@id_of(name), token => {
     if token.overrides.swap_remove(theme_name) is none {
@@ -97,13 +106,23 @@ fn Sheet.inherit(edit self, theme_name: Name, name: Name) {
 
 // An id is never used again, so a definition that still refers to this token won't resolve.
 fn Sheet.remove_token(edit self, name: Name) {
+  claim if succeeds and (old self).is_valid() { @is_valid() }
+
   id = @id_of(name)
-  if @pairs.all().any(row => row.value().text == id or row.value().background == id) {
+  if @pairs.all().values().any(pair => pair.text == id or pair.background == id) {
     fail Refusal(:used, "{name} is in a pair")
   }
 
   token = @token(id)
-  for each_name in [token.name] + token.former_names { @ids.remove(each_name) }
+  names = [token.name] + token.former_names
+  for done, each_name in names {
+    invariant every other: Name {
+      @ids.row(other) == if names[..done].has(other) { none } else { (old @ids).row(other) }
+    }
+
+    @ids.remove(each_name)
+  }
+
   @tokens.remove(id)
 }
 
@@ -133,6 +152,7 @@ pub spec fn Sheet.only_renames(self, before: Sheet) -> Bool {
 
 // Definitions and pairs refer to a token by its id, so none of them has to change.
 fn Sheet.rename(edit self, name: Name, new_name: Name) {
+  claim if succeeds and (old self).is_valid() { @is_valid() }
   claim if succeeds {
     @only_renames(old self) and @ids.row(new_name) == (old @ids).row(name)
   }
@@ -154,6 +174,8 @@ fn Sheet.rename(edit self, name: Name, new_name: Name) {
 }
 
 fn Sheet.forget(edit self, name: Name) {
+  claim if succeeds and (old self).is_valid() { @is_valid() }
+
   @edit_token(@id_of(name), token => {
     if token.name == name { fail Refusal(:used, "{name} isn't a former name") }
     token.former_names.retain(former => former != name)
@@ -169,19 +191,34 @@ pub fn no_such_theme(name: Name) -> Refusal { Refusal(:missing, "no theme is cal
 pub fn Sheet.theme(self, name: Name) -> Theme { @themes.get(name) else fail no_such_theme(name) }
 
 fn Sheet.add_theme(edit self, name: Name, parent: Name) {
+  claim if succeeds and (old self).is_valid() { @is_valid() }
+
   if @themes.has(name) { fail Refusal(:exists, "{name} is taken") }
   if @themes.size >= max_themes { fail Refusal(:full, "there can be {max_themes} themes") }
   @themes[name] = @theme(parent).child(name)
 }
 
 fn Sheet.remove_theme(edit self, name: Name) {
+  claim if succeeds and (old self).is_valid() { @is_valid() }
+
   if @theme(name).parent() is none { fail Refusal(:used, "{name} defines every value") }
   if @themes.any((_, other) => other.parent() == name) {
     fail Refusal(:used, "another theme inherits from {name}")
   }
 
   @themes.retain((other, _) => other != name)
-  for id in @tokens.all().keys() {
+  ids = @tokens.all().keys()
+  for done, id in ids {
+    invariant every other: TokenId {
+      match ((old @tokens).row(other), @tokens.row(other)) {
+        (some(was), some(now)) => now.differs_only_in_theme(was, name)
+        (none, none) => true
+        else => false
+      }
+    }
+
+    invariant every i in 0..done { @tokens.row(ids[i])?.overrides.has(name) != true }
+
     if @tokens.read(id, token => token.overrides.has(name)) == true {
       @edit_token(id, token => { token.overrides.swap_remove(name) })
     }
@@ -197,12 +234,16 @@ fn Sheet.color_id(self, name: Name) -> TokenId {
 }
 
 fn Sheet.pair(edit self, text_name: Name, background_name: Name, minimum: contrast.Minimum) {
+  claim if succeeds and (old self).is_valid() { @is_valid() }
+
   (text, background) = (@color_id(text_name), @color_id(background_name))
   @pairs.put((text, background), Pair { text, background, minimum })
   if @pairs.size() > max_pairs { fail Refusal(:full, "there can be {max_pairs} pairs") }
 }
 
 fn Sheet.unpair(edit self, text: Name, background: Name) {
+  claim if succeeds and (old self).is_valid() { @is_valid() }
+
   key = (@id_of(text), @id_of(background))
   if not @pairs.has(key) {
     fail Refusal(:missing, "{text} on {background} isn't a pair")

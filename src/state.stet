@@ -22,12 +22,18 @@ pub type State {
 pub State is store.Tables
 
 pub State is saved_state.Stored {
-  fn rules(_before: State, _after: State, edit _tx: saved_state.Tx) {}
+  // This is proved of every change that the program can make, including any that's added later.
+  fn rules(before: State, after: State, edit _tx: saved_state.Tx) {
+    proved require if before.sheet.is_valid() { after.sheet.is_valid() }
+    proved require after.is_sound()
+  }
 }
 
 pub const database = saved_state.Database<State>.new()
 
 pub fn State.new() -> State {
+  claim result.sheet.is_valid() and result.is_sound()
+
   var state = State {}
   state.resolve_themes() catch _ { panic("an empty sheet resolves") }
   state
@@ -78,6 +84,7 @@ pub spec fn State.keeps_results_of(self, before: State) -> Bool {
 // Only the outcome is checked, so a theme's text and background can trade places in one edit.
 pub fn State.apply(edit self, steps: [Step]) {
   claim if succeeds { @is_sound() }
+  claim if succeeds and (old self).sheet.is_valid() { @sheet.is_valid() }
 
   // **Renames.** Whatever a name came to in a theme, it still does.
   claim if succeeds and (old self).is_sound() and steps.all(step => step is :rename(_, _)) {

@@ -16,6 +16,15 @@ pub data Token {
 // Two colors that are used together, and so have to contrast in every theme.
 pub data Pair { text: TokenId, background: TokenId, minimum: contrast.Minimum }
 
+pub spec fn Token.is_called(self, name: Name) -> Bool { @name == name or @former_names.has(name) }
+
+// The two are the same, apart from any override for this theme.
+pub spec fn Token.differs_only_in_theme(self, other: Token, theme_name: Name) -> Bool {
+  identical(self, Token { ..other, overrides: @overrides }) and every name: Name {
+    name == theme_name or @overrides.get(name) == other.overrides.get(name)
+  }
+}
+
 // Returns the theme whose definition applies: the nearest in the lineage that has one.
 pub fn Token.source_in(self, viewed: Theme) -> read Name {
   viewed.lineage.first_where(name => @overrides.has(name)) else theme.base
