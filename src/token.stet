@@ -18,6 +18,11 @@ pub data Pair { text: TokenId, background: TokenId, minimum: contrast.Minimum }
 
 pub spec fn Token.is_called(self, name: Name) -> Bool { @name == name or @former_names.has(name) }
 
+// What the theme itself says, leaving aside what it inherits.
+pub spec fn Token.own_definition(self, theme_name: Name) -> Definition? {
+  if theme_name == theme.base { @base } else { @overrides.get(theme_name) }
+}
+
 // The two are the same, apart from any override for this theme.
 pub spec fn Token.differs_only_in_theme(self, other: Token, theme_name: Name) -> Bool {
   identical(self, Token { ..other, overrides: @overrides }) and every name: Name {
@@ -36,13 +41,4 @@ pub fn Token.definition_in(self, viewed: Theme) -> read Definition {
 
 pub fn Token.define(edit self, theme_name: Name, take definition: Definition) {
   if theme_name == theme.base { @base = definition } else { @overrides[theme_name] = definition }
-}
-
-// **Inheritance.** A theme uses its own definition if it has one, and otherwise its parent's.
-pub proof fn themes_inherit(token: Token, parent: Theme, name: Name) {
-  require not token.overrides.has(theme.base)
-
-  claim token.definition_in(Theme.base()) == token.base
-  claim token.definition_in(parent.child(name))
-    == (token.overrides.get(name) else token.definition_in(parent))
 }

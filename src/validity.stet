@@ -60,3 +60,18 @@ spec fn Sheet.overrides_have_themes(self) -> Bool {
     }
   }
 }
+
+// **Inheritance.** Each of the sheet's themes uses its own definition of a token if it has one.
+// Otherwise it has a parent in the sheet, and uses the same definition as that does.
+pub proof fn themes_inherit(sheet: Sheet, id: TokenId, name: Name) {
+  require sheet.is_valid()
+
+  claim if sheet.tokens.row(id) is some(token) and sheet.themes.get(name) is some(child) {
+    match token.own_definition(name) {
+      some(own) => token.definition_in(child) == own
+      none => child.parent() is some(parent_name)
+        and sheet.themes.get(parent_name) is some(parent)
+        and token.definition_in(child) == token.definition_in(parent)
+    }
+  }
+}
