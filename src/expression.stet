@@ -18,15 +18,6 @@ pub type TokenId = distinct Int
 
 pub type Definition = Expression<TokenId>
 
-pub fn bind(expression: Expression<Name>, id_of: fn(Name) -> TokenId fails Refusal) -> Definition {
-  match expression {
-    :literal(value) => :literal(value)
-    :reference(name) => :reference(id_of(name))
-    :blend(from, to, share) => :blend(bind(from, id_of), bind(to, id_of), share)
-    :scale(size, factor) => :scale(bind(size, id_of), factor)
-  }
-}
-
 pub fn visit_references(definition: Definition, visit: fn(TokenId)) {
   match definition {
     :literal(_) => {}

@@ -1,8 +1,15 @@
 // In these tests, the only tokens are `ink` and `gap`.
 const names: List<Name> = ["ink", "gap"]
 
-fn read(text: Str) -> Definition {
-  bind(parse(text), name => TokenId(names.find(name) else fail expected("ink or gap")))
+fn read(text: Str) -> Definition { with_ids(parse(text)) }
+
+fn with_ids(given: Expression<Name>) -> Definition {
+  match given {
+    :literal(value) => :literal(value)
+    :reference(name) => :reference(TokenId(names.find(name) else fail expected("ink or gap")))
+    :blend(from, to, share) => :blend(with_ids(from), with_ids(to), share)
+    :scale(size, factor) => :scale(with_ids(size), factor)
+  }
 }
 
 fn css_of(text: Str) -> Text {

@@ -1,6 +1,6 @@
 // What the editors have written. A step here checks only its own names and the quotas. Whether the
 // sheet resolves is for state.stet to check, once the edit is complete.
-part validity
+part effects, validity
 
 import server/store
 import ./contrast
@@ -35,7 +35,7 @@ pub Sheet is store.Tables
 pub fn Sheet.new() -> Sheet { Sheet {} }
 
 pub fn Sheet.apply(edit self, step: Step) {
-  claim if succeeds and (old self).is_valid() { @is_valid() }
+  claim if succeeds { @took_step(old self, step) }
   claim if succeeds and step is :rename(_, _) { @only_renames(old self) }
 
   match step {
@@ -65,7 +65,14 @@ pub fn Sheet.name_of(self, id: TokenId) -> Name {
 fn Sheet.token(self, id: TokenId) -> Token { @tokens.get(id) else panic("a saved id has a token") }
 
 fn Sheet.bind(self, given: Expression<Name>) -> Definition {
-  expression.bind(given, name => @id_of(name))
+  claim if succeeds { is_bound(given, result, @ids) }
+
+  match given {
+    :literal(value) => :literal(value)
+    :reference(name) => :reference(@id_of(name))
+    :blend(from, to, share) => :blend(@bind(from), @bind(to), share)
+    :scale(size, factor) => :scale(@bind(size), factor)
+  }
 }
 
 fn Sheet.edit_token(edit self, id: TokenId, change: fn(edit Token) fails Refusal) {
@@ -73,7 +80,7 @@ fn Sheet.edit_token(edit self, id: TokenId, change: fn(edit Token) fails Refusal
 }
 
 fn Sheet.add_token(edit self, kind: Kind, name: Name, given: Expression<Name>) {
-  claim if succeeds and (old self).is_valid() { @is_valid() }
+  claim if succeeds { @took_step(old self, :add_token(kind, name, given)) }
 
   if @ids.has(name) { fail Refusal(:exists, "{name} is taken") }
   if @tokens.size() >= max_tokens { fail Refusal(:full, "there can be {max_tokens} values") }
@@ -86,7 +93,7 @@ fn Sheet.add_token(edit self, kind: Kind, name: Name, given: Expression<Name>) {
 }
 
 fn Sheet.set(edit self, theme_name: Name, name: Name, given: Expression<Name>) {
-  claim if succeeds and (old self).is_valid() { @is_valid() }
+  claim if succeeds { @took_step(old self, :set(theme_name, name, given)) }
 
   _ = @theme(theme_name)
   (id, definition) = (@id_of(name), @bind(given))
@@ -94,7 +101,7 @@ fn Sheet.set(edit self, theme_name: Name, name: Name, given: Expression<Name>) {
 }
 
 fn Sheet.inherit(edit self, theme_name: Name, name: Name) {
-  claim if succeeds and (old self).is_valid() { @is_valid() }
+  claim if succeeds { @took_step(old self, :inherit(theme_name, name)) }
 
   _ = @theme(theme_name)
   @edit_token(@id_of(name), token => {
@@ -106,7 +113,7 @@ fn Sheet.inherit(edit self, theme_name: Name, name: Name) {
 
 // An id is never used again, so a definition that still refers to this token won't resolve.
 fn Sheet.remove_token(edit self, name: Name) {
-  claim if succeeds and (old self).is_valid() { @is_valid() }
+  claim if succeeds { @took_step(old self, :remove_token(name)) }
 
   id = @id_of(name)
   if @pairs.all().values().any(pair => pair.text == id or pair.background == id) {
@@ -152,7 +159,7 @@ pub spec fn Sheet.only_renames(self, before: Sheet) -> Bool {
 
 // Definitions and pairs refer to a token by its id, so none of them has to change.
 fn Sheet.rename(edit self, name: Name, new_name: Name) {
-  claim if succeeds and (old self).is_valid() { @is_valid() }
+  claim if succeeds { @took_step(old self, :rename(name, new_name)) }
   claim if succeeds {
     @only_renames(old self) and @ids.row(new_name) == (old @ids).row(name)
   }
@@ -174,7 +181,7 @@ fn Sheet.rename(edit self, name: Name, new_name: Name) {
 }
 
 fn Sheet.forget(edit self, name: Name) {
-  claim if succeeds and (old self).is_valid() { @is_valid() }
+  claim if succeeds { @took_step(old self, :forget(name)) }
 
   @edit_token(@id_of(name), token => {
     if token.name == name { fail Refusal(:used, "{name} isn't a former name") }
@@ -191,7 +198,7 @@ pub fn no_such_theme(name: Name) -> Refusal { Refusal(:missing, "no theme is cal
 pub fn Sheet.theme(self, name: Name) -> Theme { @themes.get(name) else fail no_such_theme(name) }
 
 fn Sheet.add_theme(edit self, name: Name, parent: Name) {
-  claim if succeeds and (old self).is_valid() { @is_valid() }
+  claim if succeeds { @took_step(old self, :add_theme(name, parent)) }
 
   if @themes.has(name) { fail Refusal(:exists, "{name} is taken") }
   if @themes.size >= max_themes { fail Refusal(:full, "there can be {max_themes} themes") }
@@ -199,7 +206,7 @@ fn Sheet.add_theme(edit self, name: Name, parent: Name) {
 }
 
 fn Sheet.remove_theme(edit self, name: Name) {
-  claim if succeeds and (old self).is_valid() { @is_valid() }
+  claim if succeeds { @took_step(old self, :remove_theme(name)) }
 
   if @theme(name).parent() is none { fail Refusal(:used, "{name} defines every value") }
   if @themes.any((_, other) => other.parent() == name) {
@@ -234,7 +241,9 @@ fn Sheet.color_id(self, name: Name) -> TokenId {
 }
 
 fn Sheet.pair(edit self, text_name: Name, background_name: Name, minimum: contrast.Minimum) {
-  claim if succeeds and (old self).is_valid() { @is_valid() }
+  claim if succeeds {
+    @took_step(old self, :pair(text_name, background_name, minimum))
+  }
 
   (text, background) = (@color_id(text_name), @color_id(background_name))
   @pairs.put((text, background), Pair { text, background, minimum })
@@ -242,7 +251,7 @@ fn Sheet.pair(edit self, text_name: Name, background_name: Name, minimum: contra
 }
 
 fn Sheet.unpair(edit self, text: Name, background: Name) {
-  claim if succeeds and (old self).is_valid() { @is_valid() }
+  claim if succeeds { @took_step(old self, :unpair(text, background)) }
 
   key = (@id_of(text), @id_of(background))
   if not @pairs.has(key) {

@@ -1,0 +1,118 @@
+// Just what each step does to the sheet. Every `match` here ends by saying that all which the step
+// doesn't name is as it was.
+part of sheet
+
+// A valid sheet stays valid, and changes as the step says.
+pub spec fn Sheet.took_step(self, before: Sheet, step: Step) -> Bool {
+  if before.is_valid() { @is_valid() and @follows(before, step) } else { true }
+}
+
+pub spec fn Sheet.follows(self, before: Sheet, step: Step) -> Bool {
+  @names_follow(before, step)
+    and @tokens_follow(before, step)
+    and @definitions_follow(before, step)
+    and @themes_follow(before, step)
+    and @pairs_follow(before, step)
+}
+
+// Which token each name leads to.
+spec fn Sheet.names_follow(self, before: Sheet, step: Step) -> Bool {
+  every name: Name {
+    (was, now) = (before.ids.row(name), @ids.row(name))
+    match step {
+      :add_token(_, added, _) if name == added =>
+        was is none and now is some(id) and before.tokens.row(id) is none
+      :rename(given, new_name) if name == new_name =>
+        now is not none and now == before.ids.row(given) and (was is none or was == now)
+      :forget(former) if name == former => now is none
+      :remove_token(given) if was == before.ids.row(given) => now is none
+      else => now == was
+    }
+  }
+}
+
+// Which tokens there are, and each one's current name and kind.
+spec fn Sheet.tokens_follow(self, before: Sheet, step: Step) -> Bool {
+  every id: TokenId {
+    (was, now) = (before.tokens.row(id), @tokens.row(id))
+    match step {
+      :add_token(kind, name, _) if @ids.row(name) == id => now?.name == name and now?.kind == kind
+      :rename(given, new_name) if before.ids.row(given) == id =>
+        now?.name == new_name and now?.kind == was?.kind
+      :remove_token(given) if before.ids.row(given) == id => now is none
+      else => now?.name == was?.name and now?.kind == was?.kind
+    }
+  }
+}
+
+spec fn Sheet.own_definition(self, theme_name: Name, id: TokenId) -> Definition? {
+  token = @tokens.row(id) else return none
+  token.own_definition(theme_name)
+}
+
+// What each theme itself says of each token.
+spec fn Sheet.definitions_follow(self, before: Sheet, step: Step) -> Bool {
+  every id: TokenId {
+    every theme_name: Name {
+      now = @own_definition(theme_name, id)
+      match step {
+        :add_token(_, name, given) if theme_name == theme.base and @ids.row(name) == id =>
+          now is some(definition) and is_bound(given, definition, @ids)
+        :set(target, name, given) if theme_name == target and before.ids.row(name) == id =>
+          now is some(definition) and is_bound(given, definition, before.ids)
+        :inherit(target, name) if theme_name == target and before.ids.row(name) == id => now is none
+        :remove_token(name) if before.ids.row(name) == id => now is none
+        :remove_theme(target) if theme_name == target => now is none
+        else => now == before.own_definition(theme_name, id)
+      }
+    }
+  }
+}
+
+// The definition is the given expression, with each name replaced by the token that it leads to.
+spec fn is_bound(
+  given: Expression<Name>,
+  definition: Definition,
+  ids: store.Table<Name, TokenId>,
+) -> Bool {
+  match given {
+    :literal(value) => definition is :literal(same) and same == value
+    :reference(name) => definition is :reference(id) and ids.row(name) == id
+    :blend(from, to, share) => definition is :blend(first, second, same)
+      and is_bound(from, first, ids)
+      and is_bound(to, second, ids)
+      and same == share
+    :scale(size, factor) =>
+      definition is :scale(operand, same) and is_bound(size, operand, ids) and same == factor
+  }
+}
+
+// Which themes there are, and what each inherits from.
+spec fn Sheet.themes_follow(self, before: Sheet, step: Step) -> Bool {
+  every name: Name {
+    (was, now) = (before.themes.get(name), @themes.get(name))
+    match step {
+      :add_theme(added, parent) if name == added =>
+        was is none and now is some(child) and child.parent() == parent
+      :remove_theme(removed) if name == removed => now is none
+      else => now == was
+    }
+  }
+}
+
+// Which pairs are declared, and the ratio that each needs.
+spec fn Sheet.pairs_follow(self, before: Sheet, step: Step) -> Bool {
+  every key: (TokenId, TokenId) {
+    match step {
+      :pair(text, background, minimum) if before.is_key_of(key, text, background) =>
+        @pairs.row(key)?.minimum == minimum
+      :unpair(text, background) if before.is_key_of(key, text, background) =>
+        @pairs.row(key) is none
+      else => @pairs.row(key) == before.pairs.row(key)
+    }
+  }
+}
+
+spec fn Sheet.is_key_of(self, key: (TokenId, TokenId), text: Name, background: Name) -> Bool {
+  @ids.row(text) == key.0 and @ids.row(background) == key.1
+}
