@@ -2,12 +2,33 @@
 // doesn't name is as it was.
 part of sheet
 
+// The sheet before each of an edit's steps, and then after the last.
+spec data History { sheets: List<Sheet> }
+
+// This is what comes of taking the steps in order, and of nothing else.
+pub spec fn Sheet.took_steps(self, before: Sheet, steps: [Step]) -> Bool {
+  any history: History { history.joins(before, steps, self) }
+}
+
+spec fn History.joins(self, before: Sheet, steps: [Step], after: Sheet) -> Bool {
+  @sheets.size == steps.size + 1
+    and identical(@sheets[0], before)
+    and identical(@sheets[steps.size], after)
+    and every i in 0..steps.size { @sheets[i + 1].took_step(@sheets[i], steps[i]) }
+}
+
+pub spec fn changes_pairs(step: Step) -> Bool { step is :pair(_, _, _) | :unpair(_, _) }
+
+pub spec fn Sheet.has_pairs_of(self, before: Sheet) -> Bool {
+  every key: (TokenId, TokenId) { @pairs.row(key) == before.pairs.row(key) }
+}
+
 // A valid sheet stays valid, and changes as the step says.
-pub spec fn Sheet.took_step(self, before: Sheet, step: Step) -> Bool {
+spec fn Sheet.took_step(self, before: Sheet, step: Step) -> Bool {
   if before.is_valid() { @is_valid() and @follows(before, step) } else { true }
 }
 
-pub spec fn Sheet.follows(self, before: Sheet, step: Step) -> Bool {
+spec fn Sheet.follows(self, before: Sheet, step: Step) -> Bool {
   @names_follow(before, step)
     and @tokens_follow(before, step)
     and @definitions_follow(before, step)

@@ -34,7 +34,27 @@ pub Sheet is store.Tables
 
 pub fn Sheet.new() -> Sheet { Sheet {} }
 
-pub fn Sheet.apply(edit self, step: Step) {
+pub fn Sheet.apply(edit self, steps: [Step]) {
+  claim if succeeds { @took_steps(old self, steps) }
+  claim if succeeds and (old self).is_valid() { @is_valid() }
+  claim if succeeds and (old self).is_valid() and not steps.any(changes_pairs) {
+    @has_pairs_of(old self)
+  }
+
+  claim if succeeds and steps.all(step => step is :rename(_, _)) { @only_renames(old self) }
+
+  spec var history = History { sheets: [self] }
+  for done, step in steps {
+    invariant history.joins(old self, steps[..done], self)
+    invariant if (old self).is_valid() { @is_valid() }
+    invariant if (old self).is_valid() and not steps.any(changes_pairs) { @has_pairs_of(old self) }
+
+    @take_step(step)
+    spec history = History { sheets: history.sheets + [self] }
+  }
+}
+
+fn Sheet.take_step(edit self, step: Step) {
   claim if succeeds { @took_step(old self, step) }
   claim if succeeds and step is :rename(_, _) { @only_renames(old self) }
 

@@ -81,10 +81,26 @@ pub spec fn State.keeps_results_of(self, before: State) -> Bool {
   }
 }
 
+pub spec fn State.meets_pairs_of(self, before: Sheet) -> Bool {
+  every key: (TokenId, TokenId) {
+    if before.pairs.row(key) is some(pair) {
+      @sheet.pairs.row(key) == pair and every name, _ in @sheet.themes {
+        @palettes.row(name) is some(found) and palette.is_readable(pair, found.values)
+      }
+    }
+  }
+}
+
 // Only the outcome is checked, so a theme's text and background can trade places in one edit.
 pub fn State.apply(edit self, steps: [Step]) {
   claim if succeeds { @is_sound() }
   claim if succeeds and (old self).sheet.is_valid() { @sheet.is_valid() }
+  claim if succeeds { @sheet.took_steps(old @sheet, steps) }
+
+  // **The guard stays on.** Unless the edit pairs or unpairs, every pair is still declared and met.
+  claim if succeeds and (old self).sheet.is_valid() and not steps.any(sheet.changes_pairs) {
+    @meets_pairs_of(old @sheet)
+  }
 
   // **Renames.** Whatever a name came to in a theme, it still does.
   claim if succeeds and (old self).is_sound() and steps.all(step => step is :rename(_, _)) {
@@ -93,8 +109,7 @@ pub fn State.apply(edit self, steps: [Step]) {
     renames_keep_results(old self, self)
   }
 
-  for step in steps { @sheet.apply(step) }
-
+  @sheet.apply(steps)
   @sheet.check_override_quota()
   @resolve_themes()
 }
