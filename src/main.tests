@@ -105,8 +105,11 @@ test "a refusal keeps the connection, but a line that isn't a command closes it"
   })
 }
 
-test "a line that's too long closes the connection" {
+test "a line can have 512 KB, and one that's longer closes the connection" {
   with_server(() => {
+    expect send("cy", "THEMES".pad_end(512 << 10)) == "OK 1\nbase"
+    expect send("cy", "THEMES".pad_end((512 << 10) + 1)) == "ERR long a line can have 524288 bytes"
+
     reply = write_bytes("ann", "SIZE gap 8px{" ".repeat(512 << 10)}\n", 1s)
     expect reply.bytes() == "ERR long a line can have 524288 bytes\n"
     expect reply.is_closed()
@@ -282,6 +285,14 @@ test "a preview ends when its theme is removed" {
     expect send("dark", "WATCH dark ink") == "ERR missing no theme is called dark"
     expect send("ann", "THEME dark base") == "OK"
     expect receive("dark") == ""
+  })
+}
+
+test "a preview goes on if its theme is removed and added again in one edit" {
+  with_site(() => {
+    expect send("dark", "WATCH dark ink gap") == "OK 2\nink #ffffff\ngap 8px"
+    expect send("ann", "REMOVE-THEME dark; THEME dark sports") == "OK"
+    expect receive("dark") == "PATCH 1\nink #000000"
   })
 }
 

@@ -44,6 +44,7 @@ test "a refused edit is told why" {
     ("SIZE ink 1px", "exists ink is taken"),
     ("PAIR ink gap", "kind gap isn't a color"),
     ("PAIR ink ink 2.99", "syntax expected a ratio from 3 to 21"),
+    ("PAIR ink ink 21.01", "syntax expected a ratio from 3 to 21"),
     ("PAIR ink ink 3", "contrast base: ink #000000 on ink #000000 is 1.00, and needs 3.00"),
     ("UNPAIR ink ink", "missing ink on ink isn't a pair"),
     ("THEME base base", "exists base is taken"),
@@ -215,6 +216,11 @@ test "a former name is taken until it's forgotten, or its value is removed" {
   expect send(edit state, "SIZE a 3px") == "OK"
 }
 
+test "removing a value doesn't free a name that it forgot and another value has taken" {
+  var state = state_after(["SIZE a 1px; RENAME a b; FORGET a; SIZE a 2px; REMOVE b"])
+  expect send(edit state, "SIZE a 3px") == "ERR exists a is taken"
+}
+
 test "a value can take back a former name, or keep its own" {
   var state = state_after(["SIZE a 1px; RENAME a b; RENAME b a; RENAME a a"])
   expect send(edit state, "SHOW base") == "OK 1\na 1px base 1px"
@@ -235,4 +241,16 @@ test "an edit can have 1,000 steps, a value 16 former names, and a site 100 them
 
   expect send(edit state, steps(99, i => "THEME t{i} base")) == "OK"
   expect send(edit state, "THEME extra base").starts_with("ERR full")
+}
+
+test "a forgotten name doesn't count toward the 16" {
+  var state = state_after(["SIZE a 1px", steps(16, i => "RENAME a a{i}")])
+  expect send(edit state, "FORGET a0; RENAME a b") == "OK"
+  expect send(edit state, "RENAME a c").starts_with("ERR full")
+}
+
+test "a name can have 64 bytes, of just the allowed characters" {
+  var state = state_after(["SIZE {"a".repeat(64)} 1px", "SIZE az09-_. 1px"])
+  name = each("a".repeat(65), "-a", "_a", "aB", "a:b", "a#", "a(", "a,b", "aé")
+  expect send(edit state, "SIZE {name} 1px") == "ERR syntax expected a name"
 }
