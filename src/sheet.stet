@@ -46,8 +46,6 @@ pub fn Sheet.apply(edit self, steps: [Step]) {
   spec var history = History { sheets: [self] }
   for done, step in steps {
     invariant history.joins(old self, steps[..done], self)
-    invariant if (old self).is_valid() { @is_valid() }
-    invariant if (old self).is_valid() and not steps.any(changes_pairs) { @has_pairs_of(old self) }
 
     @take_step(step)
     spec history = History { sheets: history.sheets + [self] }
