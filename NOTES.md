@@ -13,7 +13,9 @@
 4. Renaming a value changes no resolved result.
 5. A patched preview always matches one that's freshly connected.
 6. A preview is sent only the values that it uses, and only when they really changed.
-7. An edit that was confirmed is never lost.
+7. An edit that was confirmed is never lost, and one that was answered `unsaved` is never made.
+8. A step leaves alone what it doesn't name. So a pair stays until it's unpaired.
+9. A name, whether current or former, belongs to one value at most.
 
 ## Other rules
 - A value is a color or a size for good, and is the same kind in every theme.
@@ -27,6 +29,7 @@
 - A preview that was already watching a rename's new name is sent its value, since that name was unset.
 - Previews don't keep a value or a former name from being removed. They're sent `unset`.
 - A preview that falls behind gets one patch for several edits, and none for a value that changed and changed back.
+- If a preview's theme is removed and added again in one edit, or while the preview is behind, it follows the new theme and isn't sent `GONE`.
 - When two editors set the same value, the later edit wins.
 - A theme's name and parent never change.
 - A connection is closed after an hour's silence unless it's watching, if a line takes over 30 seconds to arrive, or if it reads nothing that it's sent for a minute.

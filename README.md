@@ -94,15 +94,23 @@ The quotas are 5,000 values, 100 themes, 20,000 overrides and 5,000 pairs, 64 by
 Each edit resolves every theme again, and other clients wait for that. It took 2 ms with 500 values in 10 themes, and 100 ms once 500 previews each watched 200 of them. With every quota full, it took 0.6 s before any previews.
 
 ## What's proved
-These take the store's word for how its tables behave.
-- After every accepted edit, and at startup, each value in each theme is what its definition there comes to. That's the theme's own definition if it has one, and otherwise its parent's.
-- No theme then has a circular reference, and every declared pair meets its ratio in every theme. That the ratio is WCAG's is only tested.
+The proofs run from a parsed request to the values in a patch, and take the store's word for how its tables behave. They say what's true if an edit is accepted, and not that it will be.
+- An accepted edit does just what its steps say, in order. Every name, definition, theme and pair that they don't name is left as it was. So a pair keeps its ratio until it's declared again or unpaired.
+- A name works just if it's one value's current or former name, and no two values share one. Every pair is of two colors that exist, every theme descends from `base`, and no override outlives its theme.
+- Each value in each theme is what its definition there comes to. That's the theme's own definition if it has one, and otherwise its parent's.
+- No theme has a circular reference, and every declared pair meets its ratio in every theme.
 - An accepted edit that only renames leaves every existing name with the same result in every theme.
-- A patch has exactly the names that the preview uses and whose results differ from what it was last given. Applying it gives what a fresh preview gets. Waking the connection and writing the patch as text are only tested.
+- A patch has exactly the names that the preview uses and whose results differ from what it was last given. Applying it gives what a fresh preview gets.
 - Each channel of a blend lies between those of its two colors, and equals one of them at 0% and 100%.
 
+The second, third and fourth are proved of every change that the server can save, including the one at startup and any that's added later. The first two, and inheritance, are proved for work that began empty and has only been changed by this server. Nothing checks them when a data folder is loaded.
+
 ## What's only tested
-- That each step records what it was asked to, that a good edit is accepted, and that a refusal names a theme that has the problem. Random edits of colors, themes, pairs and names are compared with a plain model, along with the patches that they cause.
-- Parsing and printing, and the exact rounding of blends and scales.
-- That a refused edit changes nothing, that a confirmed one survives crashes and power failures, and that editors and previews can act at once. These run the real server on a simulated disk and network.
+- That a good edit is accepted, that a refusal gives the right reason and the first theme that has a problem, and that the listings are right. Random edits with every kind of step are compared with a plain model, along with the patches that they cause, both in memory and through the real server with restarts.
+- The arithmetic: that the contrast ratio is WCAG's, a scale's result, and a blend's exact value. The proofs use the same functions as the code for these.
+- Parsing, printing, and waking a connection to send it a patch.
+- That a refused edit changes nothing, that a confirmed one survives crashes and power failures, and that one answered `unsaved` never turns up. These run the real server on a simulated disk and network.
+- That editors and previews can act at once, and that connections are closed at their time limits and no sooner.
 - The quotas. test/run.stet runs the built server on the largest site.
+
+The `busy` refusal is neither proved nor tested.
