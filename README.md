@@ -86,7 +86,7 @@ Join steps with `;` to make one edit. It's accepted or refused whole, and only i
 | `kind` | A color is where a size belongs, or the reverse |
 | `syntax`, `missing`, `exists`, `used` | The line is malformed, or what it names doesn't exist, already exists or is still needed |
 | `full` | It's over a quota |
-| `unsaved`, `unsure` | The server couldn't save it. After `unsure`, or no reply, look before you send it again |
+| `unsaved`, `unsure` | The server couldn't save it. After `unsure`, or no reply, look before you send it again. An edit that got no reply may still be saving, and so not show until a later edit is confirmed |
 | `unknown`, `long`, `busy` | It isn't a command, the line is over 512 KB, or the server has no room. The connection is then closed |
 
 The quotas are 5,000 values, 100 themes, 20,000 overrides and 5,000 pairs, 64 bytes in a name, 16 former names for a value, 16 blends and scales in an expression, 1,000 steps in an edit and 5,000 names in a watch.

@@ -135,14 +135,31 @@ test "whatever fails, an edit is kept whole or not at all, and as its reply said
 
     saved = "OK 2\nink #ffffff base #ffffff\npaper #000000 base #000000"
     dropped = "OK 2\nink #000000 base #000000\npaper #ffffff base #ffffff"
-    listing = send("bo", "SHOW base")
     expect ["OK", unsaved, unsure, ""].has(reply)
-    expect (listing == saved and reply != unsaved) or (listing == dropped and reply != "OK")
+    first = send("bo", "SHOW base")
+    expect (first == saved and reply != unsaved) or (first == dropped and reply != "OK")
 
-    // Once a later edit is confirmed, not even a power failure can change the outcome.
+    // An edit that got no reply may still be on its way to the disk, until a later one is
+    // confirmed.
     expect send("bo", "THEME dark base") == "OK"
+    settled = send("bo", "SHOW base")
+    expect settled == first or (reply == "" and settled == saved)
+
     restart(:power_loss)
-    expect send("cy", "SHOW dark") == listing
+    expect send("cy", "SHOW dark") == settled
+  })
+}
+
+test "an edit whose connection drops while it's being saved shows once a later one is confirmed" {
+  with_server(() => {
+    expect send("ann", "SIZE gap 8px") == "OK"
+    set_disk_fault(:slow(2s))
+    expect write_bytes("ann", "SET base gap 9px\n", 100ms).bytes() == ""
+    scenarios.close("ann")
+    expect send("bo", "SHOW base") == "OK 1\ngap 8px base 8px"
+
+    expect send("bo", "THEME dark base") == "OK"
+    expect send("bo", "SHOW base") == "OK 1\ngap 9px base 9px"
   })
 }
 
