@@ -392,6 +392,34 @@ test "a preview that opens while two people edit ends up matching a fresh one" {
   })
 }
 
+// ## Requests that are sent without waiting for replies
+
+// Sends edits that set `gap` to 1px, 2px and so on up to 5px, to a disk that takes 2 s for each.
+fn send_five_edits(connection: Str) {
+  set_disk_fault(:slow(2s))
+  lines = List.filled_by(5, i => "SET base gap {i + 1}px\n")
+  expect write_bytes(connection, lines.join(""), 100ms).bytes() == ""
+}
+
+test "an edit is confirmed once it's saved, though others are waiting behind it" {
+  with_site(() => {
+    send_five_edits("ann")
+    wait(5s)
+    expect send("bo", "WATCH base gap") == "OK 1\ngap 2px"
+    expect write_bytes("ann", "", 100ms).bytes() == "OK\nOK\n"
+  })
+}
+
+test "edits that were waiting on a dropped connection don't overwrite a later one" {
+  with_site(() => {
+    send_five_edits("ann")
+    scenarios.close("ann")
+    expect send("ann", "SET base gap 99px") == "OK"
+    wait(1m)
+    expect send("bo", "WATCH base gap") == "OK 1\ngap 99px"
+  })
+}
+
 // ## Time limits
 
 fn is_closed(connection: Str) -> Bool { write_bytes(connection, "", 100ms).is_closed() }
