@@ -420,6 +420,47 @@ test "edits that were waiting on a dropped connection don't overwrite a later on
   })
 }
 
+// Draws a few requests of every kind. Each edit that's accepted makes `gap` larger.
+fn random_requests() -> List<Text> {
+  List.filled_by(2 + Sim.below(6), i => {
+    edit_line = "SET base gap {10 + i}px"
+    sim.one_of([edit_line, edit_line, "SET base gap gap", "PAIRS", "WATCH base gap", "SIZE"])
+  })
+}
+
+fn count_replies(received: Str) -> Size {
+  received.lines().count(line => line.starts_with("OK") or line.starts_with("ERR"))
+}
+
+// What a fresh preview of `gap` gets once these requests have been carried out.
+fn gap_after(requests: [Text]) -> Text {
+  last_edit = requests.last_where(request => request.ends_with("px"))
+  "OK 1\ngap {last_edit?.words().list().last() else "8px"}"
+}
+
+test "however its connection ends, a client is in doubt about one request at most" (_seed: u64) {
+  with_site(() => {
+    requests = random_requests()
+    set_disk_fault(:slow(2s), optional: true)
+    first = write_bytes("ann", "{requests.join("\n")}\n", 100ms).bytes()
+    wait(2s * Sim.below(4) + 1s)
+    answered = count_replies((first + write_bytes("ann", "", 100ms).bytes()).utf8_lossy())
+
+    set_disk_fault(:ok)
+    match sim.one_of<Stop?>([none, none, :kill, :power_loss]) {
+      some(stop) => restart(stop)
+      none => scenarios.close("ann")
+    }
+
+    expect send("bo", "THEME settled base") == "OK"
+    settled = send("bo", "WATCH base gap")
+    expect [answered, answered + 1].any(done => settled == gap_after(requests.first_items(done)))
+
+    wait(1m)
+    expect receive("bo") == ""
+  })
+}
+
 // ## Time limits
 
 fn is_closed(connection: Str) -> Bool { write_bytes(connection, "", 100ms).is_closed() }
