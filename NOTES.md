@@ -5,6 +5,7 @@
 - **What does a preview see when a value that it uses is renamed?** It must see no change, and must match a fresh preview that asks for the same names. So the old name goes on working, as a former name of the same value, until someone forgets it.
 - **Should the work survive a restart?** SPEC.md doesn't say. It's saved, since a team would not want to lose it.
 - **Who may edit?** SPEC.md has no accounts, so anyone who can reach the port may.
+- **Should a client be served after it has closed its sending side?** It is, so that a file of edits can be piped in. But a dropped connection looks the same at first, so an edit that it had sent ahead can still be made, after someone else's. The alternative is to discard unanswered lines at any close.
 
 ## Rules that must always hold
 1. In every theme, a value is what its nearest definition says: the theme's own, or else the one that it inherits.
@@ -16,6 +17,7 @@
 7. An edit that was confirmed is never lost, and one that was answered `unsaved` is never made.
 8. A step leaves alone what it doesn't name. So a pair stays until it's unpaired.
 9. A name, whether current or former, belongs to one value at most.
+10. A reply is sent before the connection's next request begins. So a crash leaves a client in doubt about one edit at most.
 
 ## Other rules
 - A value is a color or a size for good, and is the same kind in every theme.

@@ -42,6 +42,8 @@ Of all that, the preview is sent only this:
 ## The protocol
 A request is one line, ending in LF or CR LF, and blank lines are ignored. The reply is `OK`, or `OK n` and n more lines, or `ERR reason detail`.
 
+You may send requests without waiting for replies, and each is answered before the next begins. If the connection then drops, the server goes on with them until a reply bounces. That's usually one edit more than it was saving, and this can overwrite one that was confirmed meanwhile. So where that matters, wait for each reply, or join the steps into one edit.
+
 A **name** is a letter from a to z, and then any of a to z, digits, `-`, `_` and `.`. An **expression** is one of these:
 
 | Expression | Meaning |

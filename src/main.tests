@@ -410,17 +410,21 @@ test "an edit is confirmed once it's saved, though others are waiting behind it"
   })
 }
 
-test "edits that were waiting on a dropped connection don't overwrite a later one" {
+// A close looks like a client that has only finished sending, until a reply to it has bounced.
+test "when a connection drops, the edit that's being saved and the next are made, and no more" {
   with_site(() => {
     send_five_edits("ann")
     scenarios.close("ann")
+    wait(5s)
+    expect send("bo", "WATCH base gap") == "OK 1\ngap 2px"
+
     expect send("ann", "SET base gap 99px") == "OK"
     wait(1m)
-    expect send("bo", "WATCH base gap") == "OK 1\ngap 99px"
+    expect receive("bo") == "PATCH 1\ngap 99px"
   })
 }
 
-// Draws a few requests of every kind. Each edit that's accepted makes `gap` larger.
+// Draws a few requests of every kind. Each edit that's accepted gives `gap` a new size.
 fn random_requests() -> List<Text> {
   List.filled_by(2 + Sim.below(6), i => {
     edit_line = "SET base gap {10 + i}px"
@@ -432,13 +436,12 @@ fn count_replies(received: Str) -> Size {
   received.lines().count(line => line.starts_with("OK") or line.starts_with("ERR"))
 }
 
-// What a fresh preview of `gap` gets once these requests have been carried out.
-fn gap_after(requests: [Text]) -> Text {
-  last_edit = requests.last_where(request => request.ends_with("px"))
-  "OK 1\ngap {last_edit?.words().list().last() else "8px"}"
+// The sizes that these requests give `gap`, in order.
+fn gaps_set_by(requests: [Text]) -> List<Text> {
+  requests.filter(line => line.ends_with("px")).map(line => line.trim_prefix("SET base gap "))
 }
 
-test "however its connection ends, a client is in doubt about one request at most" (_seed: u64) {
+test "a crash leaves one edit in doubt at most, and a dropped connection two" (_seed: u64) {
   with_site(() => {
     requests = random_requests()
     set_disk_fault(:slow(2s), optional: true)
@@ -447,17 +450,14 @@ test "however its connection ends, a client is in doubt about one request at mos
     answered = count_replies((first + write_bytes("ann", "", 100ms).bytes()).utf8_lossy())
 
     set_disk_fault(:ok)
-    match sim.one_of<Stop?>([none, none, :kill, :power_loss]) {
-      some(stop) => restart(stop)
-      none => scenarios.close("ann")
-    }
-
-    expect send("bo", "THEME settled base") == "OK"
-    settled = send("bo", "WATCH base gap")
-    expect [answered, answered + 1].any(done => settled == gap_after(requests.first_items(done)))
-
+    crash = sim.one_of<Stop?>([none, none, :kill, :power_loss])
+    if crash is some(stop) { restart(stop) } else { scenarios.close("ann") }
     wait(1m)
-    expect receive("bo") == ""
+
+    confirmed = gaps_set_by(requests[..answered]).last() else "8px"
+    in_doubt = gaps_set_by(requests[answered..]).first_items(if crash is none { 2 } else { 1 })
+    gap = send("bo", "WATCH base gap").trim_prefix("OK 1\ngap ")
+    expect gap == confirmed or in_doubt.has(gap)
   })
 }
 

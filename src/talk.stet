@@ -23,6 +23,10 @@ pub fn handle_connection(edit connection: listener.Connection) {
   var watching: Preview? = none
   loop {
     send_news(edit connection, edit watching)
+
+    // Replies mustn't be held back while later edits are saved. Writing is also the only way to
+    // learn that a client has gone, which stops the edits that it sent ahead.
+    connection.flush()
     connection.mark_idle()  // A shutdown doesn't wait for a connection that is between requests.
     line = read_line_or_news(edit connection, watching)?.utf8_lossy() else continue
     if line.is_blank() { continue }
