@@ -3,17 +3,18 @@
 import exec
 import net
 import settings
+import tasks
 import server/listener { Connection }
 
 const token_count = 5_000
 const preview_count = 100
 const steps_per_line = 250  // This many of the longest steps fit in a line.
 
-fn with_server<E>(port: net.Port, scenario: fn() fails E) {
+fn with_server<E>(port: net.Port, variables: List<exec.EnvVar>, scenario: fn() fails E) {
   program = Env.get("PROGRAM") else panic("PROGRAM isn't set")
   command = exec.any_program(program, ["--listen", "127.0.0.1:{port}"])
-  :started(server) = exec.start(command, exec.Start { output: :pipe, error: :inherit })
-    else panic("the server didn't start")
+  start = exec.Start { output: :pipe, error: :inherit, settings: variables }
+  :started(server) = exec.start(command, start) else panic("the server didn't start")
   if Exec.stream(server, :output)?.next() is none { panic("the server didn't start") }
 
   scenario()
@@ -108,12 +109,37 @@ fn edit_under_load(port: net.Port) {
   ask(edit editor, "WATCH base{" a".repeat(5_001)}", "ERR full a preview can use 5000 names")
 }
 
+// ## Little memory
+
+const reader_count = 30  // Their listings of the largest site come to 200 MB.
+
+fn read_listing(edit reader: Connection) {
+  expect_line(edit reader, "OK {token_count}")
+  for _ in 1..token_count { _ = read_line(edit reader) }
+  expect_line(edit reader, "paper #ffffff base #ffffff")
+}
+
+fn edit_among_listings(port: net.Port) {
+  var sockets = List<net.Conn>()
+  for _ in 0..=reader_count { sockets.push(net.connect("127.0.0.1", port)) }
+  var clients = sockets.map(socket => listener.wrap_outgoing(socket.id(), 60s))
+  for edit reader in clients[1..] { reader.send("SHOW t99\n") }
+
+  tasks.each(edit clients, (index, client) => {
+    if index > 0 { return read_listing(edit client) }
+    ask(edit client, "SET base {name(0)} #111111", "OK")
+  })
+}
+
 fn main() {
   port = settings.port("PORT") else panic("PORT isn't set")
-  with_server(port, () => edit_under_load(port))
-  with_server(port, () => {
+  with_server(port, [], () => edit_under_load(port))
+  with_server(port, [], () => {
     socket = net.connect("127.0.0.1", port)
     var preview = listener.wrap_outgoing(socket.id(), 60s)
     watch_everything(edit preview, "t99", "#123456")
   })
+
+  little_memory = exec.EnvVar { name: "STET_MEMORY", value: "256M" }
+  with_server(port, [little_memory], () => edit_among_listings(port))
 }
