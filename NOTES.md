@@ -35,3 +35,4 @@
 - When two editors set the same value, the later edit wins.
 - A theme's name and parent never change.
 - A connection is closed after an hour's silence unless it's watching, if a line takes over 30 seconds to arrive, or if it reads nothing that it's sent for a minute.
+- When memory is short, a listing waits its turn, and is answered `busy` if none comes. A client that stops reading a large reply then has only a few seconds.

@@ -4,6 +4,22 @@ import ./name { Name }
 import ./protocol { Query }
 import ./state { State }
 
+// The longest lines, rounded up. SHOW's has a definition, with up to 17 names in it.
+const max_show_line_size = 1_600
+const max_other_line_size = 200
+
+// The most memory that it takes to build the reply, which is copied as it's sorted and joined.
+pub fn memory_for(state: State, query: Query) -> Int {
+  max_reply_size = match query {
+    :show(_) => state.sheet.tokens.size() * max_show_line_size
+    :themes => state.sheet.themes.size * max_other_line_size
+    :pairs => state.sheet.pairs.size() * max_other_line_size
+    :former_names => state.sheet.ids.size() * max_other_line_size
+  }
+
+  4 * max_reply_size
+}
+
 // Returns the reply.
 pub fn run(state: State, query: Query) -> Text {
   lines = match query {

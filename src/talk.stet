@@ -31,7 +31,7 @@ pub fn handle_connection(edit connection: listener.Connection) {
     line = read_line_or_news(edit connection, watching)?.utf8_lossy() else continue
     if line.is_blank() { continue }
 
-    reply = respond(line, edit watching) catch e {
+    reply = respond(edit connection, line, edit watching) catch e {
       match e {
         // The client may be speaking another protocol, so its later lines mustn't run as commands.
         Refusal(refusal) if refusal.reason is :unknown =>
@@ -41,6 +41,7 @@ pub fn handle_connection(edit connection: listener.Connection) {
           Log.line("can't save an edit: {failure}")
           unsaved_reply(failure)
         }
+        listener.EndReason(reason) => fail reason
       }
     }
 
@@ -74,13 +75,17 @@ fn read_line_or_news(edit connection: listener.Connection, watching: Preview?) -
   connection.read_line_or(max_line_size, news.key, () => news.is_due())
 }
 
-fn respond(line: Str, edit watching: Preview?) -> Text {
+fn respond(edit connection: listener.Connection, line: Str, edit watching: Preview?) -> Text {
   match protocol.parse(line) {
     :change(steps) => {
       database.change(rules.no_caller(), (state, _) => state.apply(steps))
       "OK"
     }
-    :query(query) => queries.run(database.state(), query)
+    :query(query) => {
+      memory = queries.memory_for(database.state(), query)
+      connection.reserve_memory(memory)  // A listing can take far more than a connection's share.
+      queries.run(database.state(), query)
+    }
     :watch(theme, names) => {
       fresh = preview.open(database.state(), theme, names)
       watching = fresh
