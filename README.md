@@ -113,6 +113,4 @@ The second, third and fourth are proved of every change that the server can save
 - Parsing, printing, and waking a connection to send it a patch.
 - That a refused edit changes nothing, that a confirmed one survives crashes and power failures, and that one answered `unsaved` never turns up. These run the real server on a simulated disk and network.
 - That editors and previews can act at once, and that connections are closed at their time limits and no sooner.
-- The quotas. test/run.stet runs the built server on the largest site.
-
-The `busy` refusal is neither proved nor tested.
+- The quotas, and that a server with little memory makes listings wait and turns extra connections away. test/run.stet runs the built server on the largest site.

@@ -1,5 +1,6 @@
-// Runs the built server over real sockets, with every quota full, and then restarts it. It starts
-// in an empty folder, with the program's path in PROGRAM and a free port in PORT.
+// Runs the built server over real sockets, with every quota full, and then restarts it, also with
+// little memory. It starts in an empty folder, with the program's path in PROGRAM and a free port
+// in PORT.
 import exec
 import net
 import settings
@@ -131,6 +132,30 @@ fn edit_among_listings(port: net.Port) {
   })
 }
 
+const max_connections = 128  // Each is allowed 1 MB, out of half of the memory.
+
+fn fill_with_previews(port: net.Port) {
+  var sockets = List<net.Conn>(), previews = List<Connection>()
+  for i in 0..max_connections {
+    sockets.push(net.connect("127.0.0.1", port))
+    var preview = listener.wrap_outgoing(sockets[i].id(), 60s)
+    ask(edit preview, "WATCH base paper", "OK 1")
+    expect_line(edit preview, "paper #ffffff")
+    previews.push(preview)
+  }
+
+  socket = net.connect("127.0.0.1", port)
+  var latecomer = listener.wrap_outgoing(socket.id(), 60s)
+  ask(edit latecomer, "SET base paper #eee", "ERR busy the server has no room for this connection")
+
+  // Nobody lost their place, and the latecomer's edit wasn't made.
+  ask(edit previews[0], "SET base paper #fefefe", "OK")
+  for edit preview in previews {
+    expect_line(edit preview, "PATCH 1")
+    expect_line(edit preview, "paper #fefefe")
+  }
+}
+
 fn main() {
   port = settings.port("PORT") else panic("PORT isn't set")
   with_server(port, [], () => edit_under_load(port))
@@ -142,4 +167,5 @@ fn main() {
 
   little_memory = exec.EnvVar { name: "STET_MEMORY", value: "256M" }
   with_server(port, [little_memory], () => edit_among_listings(port))
+  with_server(port, [little_memory], () => fill_with_previews(port))
 }
