@@ -97,7 +97,7 @@ Each edit resolves every theme again, and other clients wait for that. It took 2
 
 ## What's proved
 The proofs run from a parsed request to the values in a patch, and take the store's word for how its tables behave. They say what's true if an edit is accepted, and not that it will be.
-- An accepted edit does just what its steps say, in order. Every name, definition, theme and pair that they don't name is left as it was. So a pair keeps its ratio until it's declared again or unpaired.
+- An accepted edit does just what its steps say, in order, and no step is skipped for naming something that isn't there. Every name, definition, theme and pair that they don't name is left as it was. So a pair keeps its ratio until it's declared again or unpaired.
 - A name works just if it's one value's current or former name, and no two values share one. Every pair is of two colors that exist, every theme descends from `base`, and no override outlives its theme.
 - Each value in each theme is what its definition there comes to. That's the theme's own definition if it has one, and otherwise its parent's.
 - No theme has a circular reference, and every declared pair meets its ratio in every theme.

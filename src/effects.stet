@@ -1,5 +1,5 @@
-// Just what each step does to the sheet. Every `match` here ends by saying that all which the step
-// doesn't name is as it was.
+// Just what each step does to the sheet. Every `match` that compares two sheets ends by saying that
+// all which the step doesn't name is as it was.
 part of sheet
 
 // The sheet before each of an edit's steps, and then after the last.
@@ -29,11 +29,25 @@ spec fn Sheet.took_step(self, before: Sheet, step: Step) -> Bool {
 }
 
 spec fn Sheet.follows(self, before: Sheet, step: Step) -> Bool {
-  @names_follow(before, step)
+  before.has_subjects_of(step)
+    and @names_follow(before, step)
     and @tokens_follow(before, step)
     and @definitions_follow(before, step)
     and @themes_follow(before, step)
     and @pairs_follow(before, step)
+}
+
+// What the step acts on is there, so one with a mistyped name can't be confirmed and do nothing.
+spec fn Sheet.has_subjects_of(self, step: Step) -> Bool {
+  match step {
+    :add_token(_, _, _) => true
+    :set(theme_name, name, _) | :inherit(theme_name, name) =>
+      @themes.has(theme_name) and @ids.row(name) is not none
+    :rename(name, _) | :forget(name) | :remove_token(name) => @ids.row(name) is not none
+    :add_theme(_, theme_name) | :remove_theme(theme_name) => @themes.has(theme_name)
+    :pair(text, background, _) | :unpair(text, background) =>
+      @ids.row(text) is not none and @ids.row(background) is not none
+  }
 }
 
 // Which token each name leads to.
