@@ -6,6 +6,7 @@
 - **Should the work survive a restart?** SPEC.md doesn't say. It's saved, since a team would not want to lose it.
 - **Who may edit?** SPEC.md has no accounts, so anyone who can reach the port may.
 - **Should a client be served after it has closed its sending side?** It is, so that a file of edits can be piped in. But a dropped connection looks the same at first, so an edit that it had sent ahead can still be made, after someone else's. The alternative is to discard unanswered lines at any close.
+- **Should the contrast guard follow a name, or its value?** It follows the value. So after `RENAME ink text; FORGET ink; COLOR ink #fff`, a preview that still uses `ink` on white paper gets white on white, with no refusal, since the new `ink` is in no pair. The alternative is to refuse `FORGET` and `REMOVE` of a name that an open preview uses.
 
 ## Rules that must always hold
 1. In every theme, a value is what its nearest definition says: the theme's own, or else the one that it inherits.
@@ -34,5 +35,6 @@
 - If a preview's theme is removed and added again in one edit, or while the preview is behind, it follows the new theme and isn't sent `GONE`.
 - When two editors set the same value, the later edit wins.
 - A theme's name and parent never change.
+- A last line that has no line ending is dropped with no reply, since it may have been cut off.
 - A connection is closed after an hour's silence unless it's watching, if a line takes over 30 seconds to arrive, or if it reads nothing that it's sent for a minute.
 - When memory is short, a listing waits its turn, and is answered `busy` if none comes. A client that stops reading a large reply then has only a few seconds.

@@ -49,10 +49,10 @@ A **name** is a letter from a to z, and then any of a to z, digits, `-`, `_` and
 | Expression | Meaning |
 |-|-|
 | `#fa0`, `#ffaa00` | An opaque color |
-| `16px`, `1.25rem`, `-0.02em` | A size, with up to four decimal places |
+| `16px`, `1.25rem`, `-0.02em` | A size within ±1,000,000, with up to four decimal places |
 | `ink` | That value, in whichever theme is being resolved |
 | `blend(from, to, 30%)` | The color that far from one to the other, in sRGB. The percentage can have two decimal places |
-| `scale(size, 1.5)` | The size times a factor, in the same unit. The factor can have four decimal places |
+| `scale(size, 1.5)` | The size times a factor, in the same unit. The factor has the same limits as a size |
 
 ### Edits
 Join steps with `;` to make one edit. It's accepted or refused whole, and only its outcome has to be readable and free of cycles. `OK` means that it's on disk.
@@ -84,7 +84,7 @@ Join steps with `;` to make one edit. It's accepted or refused whole, and only i
 ### Refusals
 | Reason | Why |
 |-|-|
-| `cycle`, `contrast`, `range` | There would be a circular reference, an unreadable pair, or a size beyond ±1,000,000. The detail begins with the theme |
+| `cycle`, `contrast`, `range` | There would be a circular reference, an unreadable pair, or a scale that comes to more than ±1,000,000. The detail begins with the theme |
 | `kind` | A color is where a size belongs, or the reverse |
 | `syntax`, `missing`, `exists`, `used` | The line is malformed, or what it names doesn't exist, already exists or is still needed |
 | `full` | It's over a quota |
@@ -93,10 +93,12 @@ Join steps with `;` to make one edit. It's accepted or refused whole, and only i
 
 The quotas are 5,000 values, 100 themes, 20,000 overrides and 5,000 pairs, 64 bytes in a name, 16 former names for a value, 16 blends and scales in an expression, 1,000 steps in an edit and 5,000 names in a watch.
 
-Each edit resolves every theme again, and other clients wait for that. It took 2 ms with 500 values in 10 themes, and 100 ms once 500 previews each watched 200 of them. With every quota full, it took 0.6 s before any previews.
+Each edit resolves every theme again, and other clients wait for that. It took 2 ms with 500 values in 10 themes, and 100 ms once 500 previews each watched 200 of them. With every quota full, it took 0.6 to 2.5 s before any previews, depending on the machine and on how long the themes' names were.
+
+The server takes one connection for each 2 MB of memory, which is the machine's unless `STET_MEMORY` says otherwise. Give it 1 GB if every quota may be full. With less, a full house of the largest previews can leave no room for an edit, whose connection is then reset.
 
 ## What's proved
-The proofs run from a parsed request to the values in a patch, and take the store's word for how its tables behave. They say what's true if an edit is accepted, and not that it will be.
+The proofs say what's true if an edit is accepted, and not that it will be. They assume that the store works, and that the data folder was only ever written by this server.
 - An accepted edit does just what its steps say, in order, and no step is skipped for naming something that isn't there. Every name, definition, theme and pair that they don't name is left as it was. So a pair keeps its ratio until it's declared again or unpaired.
 - A name works just if it's one value's current or former name, and no two values share one. Every pair is of two colors that exist, every theme descends from `base`, and no override outlives its theme.
 - Each value in each theme is what its definition there comes to. That's the theme's own definition if it has one, and otherwise its parent's.
@@ -105,12 +107,12 @@ The proofs run from a parsed request to the values in a patch, and take the stor
 - A patch has exactly the names that the preview uses and whose results differ from what it was last given. Applying it gives what a fresh preview gets.
 - Each channel of a blend lies between those of its two colors, and equals one of them at 0% and 100%.
 
-The second, third and fourth are proved of every change that the server can save, including the one at startup and any that's added later. The first two, and inheritance, are proved for work that began empty and has only been changed by this server. Nothing checks them when a data folder is loaded.
+The rules about names, values, cycles and contrast are required of every change that the server can save, including any that's added later.
 
 ## What's only tested
 - That a good edit is accepted, that a refusal gives the right reason and the first theme that has a problem, and that the listings are right. Random edits with every kind of step are compared with a plain model, along with the patches that they cause, both in memory and through the real server with restarts.
 - The arithmetic: that the contrast ratio is WCAG's, a scale's result, and a blend's exact value. The proofs use the same functions as the code for these.
-- Parsing, printing, and waking a connection to send it a patch.
+- All that happens on a connection: reading a request, handing it to the proved code, and sending the reply or a patch without delay.
 - That a refused edit changes nothing, that a confirmed one survives crashes and power failures, and that one answered `unsaved` never turns up. These run the real server on a simulated disk and network.
 - That editors and previews can act at once, and that connections are closed at their time limits and no sooner.
 - The quotas, and that a server with little memory makes listings wait and turns extra connections away. test/run.stet runs the built server on the largest site.
