@@ -1,16 +1,11 @@
 # Notes
 
 ## Open questions
-- **Which contrast formula?** SPEC.md speaks of "a supplied contrast formula", but supplies none. This uses WCAG 2's contrast ratio, and each pair says the ratio that it needs, 4.5 by default. If another formula was meant, or one that clients send, it goes in src/contrast.stet.
-- **What does a preview see when a value that it uses is renamed?** It must see no change, and must match a fresh preview that asks for the same names. So the old name goes on working, as a former name of the same value, until someone forgets it.
-- **Should the work survive a restart?** SPEC.md doesn't say. It's saved, since a team would not want to lose it.
-- **Who may edit?** SPEC.md has no accounts, so anyone who can reach the port may.
-- **Should a client be served after it has closed its sending side?** It is, so that a file of edits can be piped in. But a dropped connection looks the same at first, so an edit that it had sent ahead can still be made, after someone else's. The alternative is to discard unanswered lines at any close.
-- **Should the contrast guard follow a name, or its value?** It follows the value. So after `RENAME ink text; FORGET ink; COLOR ink #fff`, a preview that still uses `ink` on white paper gets white on white, with no refusal, since the new `ink` is in no pair. The alternative is to refuse `FORGET` and `REMOVE` of a name that an open preview uses.
+None.
 
 ## Rules that must always hold
-1. In every theme, a value is what its nearest definition says: the theme's own, or else the one that it inherits.
-2. No theme ever has a circular reference, or a declared pair whose text is unreadable.
+1. In every theme, a value is what the first definition in the theme's order says. That order is the theme itself and then each parent's order in turn, in which a theme keeps only its last place.
+2. No theme, whatever it combines, ever has a circular reference, or a declared pair whose text is unreadable.
 3. An edit that would cause either is refused with the theme's name, and a refused edit changes nothing.
 4. Renaming a value changes no resolved result.
 5. A patched preview always matches one that's freshly connected.
@@ -19,12 +14,20 @@
 8. A step leaves alone what it doesn't name. So a pair stays until it's unpaired.
 9. A name, whether current or former, belongs to one value at most.
 10. A reply is sent before the connection's next request begins. So a crash leaves a client in doubt about one edit at most.
+11. A theme never takes a definition from an ancestor when it, or another of its ancestors that descends from that one, overrides the value.
+12. No theme descends from itself, even between two steps of an edit.
 
 ## Other rules
+- Contrast is WCAG 2's ratio, and each pair says the ratio that it needs.
+- A renamed value's old name goes on working, as a former name, until someone forgets it.
+- The work is saved, and survives a restart. A data folder from before themes had several parents opens with every answer unchanged.
+- There's no sign-in, so anyone who can reach the port may edit.
+- A client is still served after it has closed its sending side, so that a file of edits can be piped in. A dropped connection looks the same at first, so an edit that it had sent ahead can still be made, after someone else's.
+- A pair follows its values, and not their names. So after `RENAME ink text; FORGET ink; COLOR ink #fff`, the new `ink` is in no pair, even if a preview still uses that name.
 - A value is a color or a size for good, and is the same kind in every theme.
 - A step can only name what exists by then, so within an edit, add a value before referring to it.
 - A reference counts toward a cycle even if it has no weight, as in a blend of 0%. An override that refers to its own name is a cycle too, and doesn't mean the parent's value.
-- If several themes have a problem, the refusal names the one that was added first.
+- If several themes have a problem, the refusal names the one that was added first, even if it's now a child of a later one.
 - Each blend rounds its channels to the nearest whole number, with ties going up. Each scale rounds to four places, with ties going away from zero.
 - Sizes in different units are different results, even `0px` and `0em`.
 - A contrast ratio is rounded down to two places, so 4.499 doesn't meet 4.5. Declaring a pair again replaces its ratio.
@@ -34,7 +37,10 @@
 - A preview that falls behind gets one patch for several edits, and none for a value that changed and changed back.
 - If a preview's theme is removed and added again in one edit, or while the preview is behind, it follows the new theme and isn't sent `GONE`.
 - When two editors set the same value, the later edit wins.
-- A theme's name and parent never change.
+- A theme's name never changes. When its parents do, it keeps its overrides, children, previews and place among the themes.
+- A list of parents is checked as the line is read, before any step is taken. One that has a repeat is `syntax`, even if it's also too long.
+- A `PARENTS` that names a missing theme is `missing`, even if its other parents would make a cycle.
+- A clash between two branches' overrides is never an error, and is listed even if their definitions are the same.
 - A last line that has no line ending is dropped with no reply, since it may have been cut off.
 - A connection is closed after an hour's silence unless it's watching, if a line takes over 30 seconds to arrive, or if it reads nothing that it's sent for a minute.
 - When memory is short, a listing waits its turn, and is answered `busy` if none comes. A client that stops reading a large reply then has only a few seconds.
