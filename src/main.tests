@@ -74,6 +74,37 @@ test "pairs, former names and the order of themes survive a restart, and still a
   })
 }
 
+// The last server whose themes had just one parent wrote this folder, and gave these answers. Only
+// state.room is left out, which is spare space.
+const one_parent_data = embed "../test/one-parent-data/"
+
+const one_parent_answers: List<(Text, Text)> = [
+  ("THEMES", "OK 5\nbase\nsports base\ndark base\nlive sports\nderby live"),
+  (
+    "SHOW derby",
+    "OK 3\ngap 12px sports 12px\npaper #ffffff base #ffffff\ntext #002200 live #002200",
+  ),
+  ("SHOW dark", "OK 3\ngap 8px base 8px\npaper #222222 dark #222222\ntext #eeeeee dark #eeeeee"),
+  ("PAIRS", "OK 1\ntext paper 7.00"),
+  ("FORMER", "OK 1\nink text"),
+]
+
+fn start_on_one_parent_data() {
+  send_sigterm()
+  for (name, contents) in one_parent_data { scenarios.write_file("data/{name}", contents) }
+  start([])
+}
+
+test "a data folder from when a theme had one parent opens with every answer unchanged" {
+  with_server(() => {
+    start_on_one_parent_data()
+    for (line, reply) in one_parent_answers { expect send("before", line) == reply }
+
+    restart(each(Stop.all))
+    for (line, reply) in one_parent_answers { expect send("after", line) == reply }
+  })
+}
+
 test "the themes can be read after a restart on a full disk" {
   with_server(() => {
     expect send("before", "SIZE gap 8px; THEME dark base") == "OK"

@@ -1,0 +1,2 @@
+
+2164975296 2917 8 2 2028

@@ -1,0 +1,1 @@
+µÝê©A¸ÍîÊœÆÕp™)«ô]61ì²4ãoûaªÚ?„
