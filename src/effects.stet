@@ -127,8 +127,7 @@ spec fn Sheet.themes_follow(self, before: Sheet, step: Step) -> Bool {
   every name: Name {
     (was, now) = (before.themes.get(name), @themes.get(name))
     match step {
-      :add_theme(added, parent) if name == added =>
-        was is none and now is some(child) and child.parent() == parent
+      :add_theme(added, parent) if name == added => was is none and now?.names == [parent]
       :remove_theme(removed) if name == removed => now is none
       else => now == was
     }

@@ -7,8 +7,8 @@ import ./theme { Theme }
 import ./token { Pair, Token }
 import ./value { Value }
 
-// Each token's value, in an order in which it comes after all that it refers to.
-pub type Palette { pub readonly values: Map<TokenId, Value> }
+// Each token's value in a theme, in an order in which it comes after all that it refers to.
+pub type Palette { pub readonly theme: Theme, pub readonly values: Map<TokenId, Value> }
 
 // The token's value is what its definition in this theme comes to, and is of the token's kind.
 pub spec fn is_resolved(
@@ -55,14 +55,17 @@ pub spec fn is_readable(pair: Pair, values: Map<TokenId, Value>) -> Bool {
 }
 
 pub fn resolve(tokens: Map<TokenId, Token>, pairs: [Pair], theme: Theme) -> Palette {
-  claim if succeeds { is_resolution(result.values, tokens, theme) }
+  claim if succeeds {
+    result.theme == theme and is_resolution(result.values, tokens, theme)
+  }
+
   claim if succeeds {
     every pair in pairs { is_readable(pair, result.values) }
   }
 
   values = resolve_values(tokens, theme)
   for pair in pairs { check_pair(pair, values, tokens, theme) }
-  Palette { values }
+  Palette { theme, values }
 }
 
 fn resolve_values(tokens: Map<TokenId, Token>, theme: Theme) -> Map<TokenId, Value> {

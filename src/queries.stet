@@ -24,7 +24,7 @@ pub fn memory_for(state: State, query: Query) -> Int {
 pub fn run(state: State, query: Query) -> Text {
   lines = match query {
     :show(theme_name) => show(state, theme_name)
-    :themes => state.sheet.themes.map((_, theme) => theme.lineage.first_items(2).join(" "))
+    :themes => state.sheet.themes.map((name, parents) => ([name] + parents.names).join(" "))
     :pairs => pairs(state)
     :former_names => former_names(state)
   }
@@ -33,7 +33,8 @@ pub fn run(state: State, query: Query) -> Text {
 }
 
 fn show(state: State, theme_name: Name) -> List<Text> {
-  (theme, palette) = (state.sheet.theme(theme_name), state.palette(theme_name))
+  palette = state.palette(theme_name)
+  theme = palette.theme
   lines = state.sheet.tokens.all().map(row => {
     token = row.value()
     definition = expression.write(token.definition_in(theme), id => state.sheet.name_of(id))

@@ -8,7 +8,7 @@ import ./expression { Definition, Expression, TokenId }
 import ./name { Name }
 import ./protocol { Step }
 import ./refusal { Refusal }
-import ./theme { Theme }
+import ./theme { Hierarchy, Parents }
 import ./token { Pair, Token }
 import ./value { Kind }
 
@@ -26,8 +26,8 @@ pub type Sheet {
   pub readonly pairs: store.Table<(TokenId, TokenId), Pair> = store.Table(),
   next_id: TokenId = 0,
 
-  // In the order that they were added, so each comes after its parent.
-  pub readonly themes: Map<Name, Theme> = Map.of_pairs([(theme.base, Theme.base())]),
+  // In the order that they were added.
+  pub readonly themes: Hierarchy = Map.of_pairs([(theme.base, Parents { names: [] })]),
 }
 
 pub Sheet is store.Tables
@@ -113,7 +113,7 @@ fn Sheet.add_token(edit self, kind: Kind, name: Name, given: Expression<Name>) {
 fn Sheet.set(edit self, theme_name: Name, name: Name, given: Expression<Name>) {
   claim if succeeds { @took_step(old self, :set(theme_name, name, given)) }
 
-  _ = @theme(theme_name)
+  @check_theme(theme_name)
   (id, definition) = (@id_of(name), @bind(given))
   @edit_token(id, token => token.define(theme_name, definition))
 }
@@ -121,7 +121,7 @@ fn Sheet.set(edit self, theme_name: Name, name: Name, given: Expression<Name>) {
 fn Sheet.inherit(edit self, theme_name: Name, name: Name) {
   claim if succeeds { @took_step(old self, :inherit(theme_name, name)) }
 
-  _ = @theme(theme_name)
+  @check_theme(theme_name)
   @edit_token(@id_of(name), token => {
     if token.overrides.swap_remove(theme_name) is none {
       fail Refusal(:missing, "{theme_name} doesn't override {name}")
@@ -213,21 +213,25 @@ fn Sheet.forget(edit self, name: Name) {
 
 pub fn no_such_theme(name: Name) -> Refusal { Refusal(:missing, "no theme is called {name}") }
 
-pub fn Sheet.theme(self, name: Name) -> Theme { @themes.get(name) else fail no_such_theme(name) }
+fn Sheet.check_theme(self, name: Name) {
+  if not @themes.has(name) { fail no_such_theme(name) }
+}
 
 fn Sheet.add_theme(edit self, name: Name, parent: Name) {
   claim if succeeds { @took_step(old self, :add_theme(name, parent)) }
 
   if @themes.has(name) { fail Refusal(:exists, "{name} is taken") }
   if @themes.size >= max_themes { fail Refusal(:full, "there can be {max_themes} themes") }
-  @themes[name] = @theme(parent).child(name)
+  @check_theme(parent)
+  @themes[name] = Parents { names: [parent] }
 }
 
 fn Sheet.remove_theme(edit self, name: Name) {
   claim if succeeds { @took_step(old self, :remove_theme(name)) }
 
-  if @theme(name).parent() is none { fail Refusal(:used, "{name} defines every value") }
-  if @themes.any((_, other) => other.parent() == name) {
+  @check_theme(name)
+  if name == theme.base { fail Refusal(:used, "{name} defines every value") }
+  if @themes.any((_, parents) => parents.names.has(name)) {
     fail Refusal(:used, "another theme inherits from {name}")
   }
 

@@ -42,8 +42,10 @@ pub fn State.new() -> State {
 // Every theme has a palette that follows from the sheet, and no other name has one.
 pub spec fn State.is_sound(self) -> Bool {
   (every name: Name { @has_palette(name) == @sheet.themes.has(name) })
-    and every name, theme in @sheet.themes {
-      @palettes.row(name) is some(found) and fits(found.values, @sheet, theme)
+    and every name, _ in @sheet.themes {
+      @palettes.row(name) is some(found)
+        and theme.linearize(@sheet.themes).get(name) == found.theme
+        and fits(found.values, @sheet, found.theme)
     }
 }
 
@@ -114,15 +116,16 @@ pub fn State.apply(edit self, steps: [Step]) {
   @resolve_themes()
 }
 
-// A parent is resolved before its children, so a refusal names the theme where the trouble starts.
+// Themes are resolved in the order that they were added, so a refusal names the first with trouble.
 pub fn State.resolve_themes(edit self) {
   claim if succeeds { @is_sound() }
   claim identical(@sheet, old @sheet)
 
   (tokens, pairs) = (@sheet.tokens.all().to_map(), @sheet.pairs.all().values())
+  themes = theme.linearize(@sheet.themes)
   @palettes.clear()
-  for name, theme in @sheet.themes {
-    @palettes.put(name, Frozen.of(palette.resolve(tokens, pairs, theme)))
+  for name, _ in @sheet.themes {
+    @palettes.put(name, Frozen.of(palette.resolve(tokens, pairs, themes[name])))
   }
 }
 

@@ -30,9 +30,9 @@ pub spec fn Token.differs_only_in_theme(self, other: Token, theme_name: Name) ->
   }
 }
 
-// Returns the theme whose definition applies: the nearest in the lineage that has one.
+// Returns the theme whose definition applies: the first in the order that has one.
 pub fn Token.source_in(self, viewed: Theme) -> read Name {
-  viewed.lineage.first_where(name => @overrides.has(name)) else theme.base
+  viewed.order.first_where(name => @overrides.has(name)) else theme.base
 }
 
 pub fn Token.definition_in(self, viewed: Theme) -> read Definition {

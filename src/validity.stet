@@ -40,13 +40,11 @@ spec fn Sheet.pairs_are_colors(self) -> Bool {
   }
 }
 
-// Base is there, and each other theme is a child of one that's there too.
+// Base is there and has no parents. Each other theme has some, which are there too.
 spec fn Sheet.themes_descend(self) -> Bool {
-  @themes.get(theme.base) == Theme.base() and every name, child in @themes {
-    name == theme.base
-      or (child.parent() is some(parent_name)
-        and @themes.get(parent_name) is some(parent)
-        and child.lineage == [name] + parent.lineage)
+  @themes.has(theme.base) and every name, parents in @themes {
+    (name == theme.base) == parents.names.is_empty()
+      and every parent in parents.names { @themes.has(parent) }
   }
 }
 
@@ -57,21 +55,6 @@ spec fn Sheet.overrides_have_themes(self) -> Bool {
       if @tokens.row(id) is some(token) and token.overrides.has(name) {
         name != theme.base and @themes.has(name)
       }
-    }
-  }
-}
-
-// **Inheritance.** Each of the sheet's themes uses its own definition of a token if it has one.
-// Otherwise it has a parent in the sheet, and uses the same definition as that does.
-pub proof fn themes_inherit(sheet: Sheet, id: TokenId, name: Name) {
-  require sheet.is_valid()
-
-  claim if sheet.tokens.row(id) is some(token) and sheet.themes.get(name) is some(child) {
-    match token.own_definition(name) {
-      some(own) => token.definition_in(child) == own
-      none => child.parent() is some(parent_name)
-        and sheet.themes.get(parent_name) is some(parent)
-        and token.definition_in(child) == token.definition_in(parent)
     }
   }
 }

@@ -1,12 +1,28 @@
 // Lemmas about a sound State.
 part of state
 
+// **Inheritance.** Each of the sheet's themes uses its own definition of a token if it has one.
+// Otherwise, if it has just one parent, it uses the same definition as that does.
+pub proof fn themes_inherit(state: State, id: TokenId, name: Name) {
+  require state.sheet.is_valid() and state.is_sound()
+
+  claim if state.sheet.tokens.row(id) is some(token) and state.palettes.row(name) is some(child) {
+    match (token.own_definition(name), state.sheet.themes[name].names) {
+      (some(own), _) => token.definition_in(child.theme) == own
+      (none, [parent_name]) => state.palettes.row(parent_name) is some(parent)
+        and token.definition_in(child.theme) == token.definition_in(parent.theme)
+      (none, parents) => parents.size >= 2
+    }
+  }
+}
+
 // **No cycles.** In no theme does a chain of references lead back to where it began.
 pub proof fn no_chain_is_circular(state: State, theme_name: Name, chain: [TokenId]) {
   require state.is_sound() and state.sheet.themes.has(theme_name) and chain.size >= 2
   require every i in 1..chain.size {
     state.sheet.tokens.row(chain[i - 1]) is some(token)
-      and refers_to(token.definition_in(state.sheet.themes[theme_name]), chain[i])
+      and state.palettes.row(theme_name) is some(found)
+      and refers_to(token.definition_in(found.theme), chain[i])
   }
 
   claim chain[0] != chain[chain.size - 1]
@@ -35,14 +51,7 @@ proof fn renames_keep_results(before: State, after: State) {
   } by {
     if before.palettes.row(theme_name) is some(first)
         and after.palettes.row(theme_name) is some(second) {
-      same_value(
-        before.sheet,
-        after.sheet,
-        before.sheet.themes[theme_name],
-        first.values,
-        second.values,
-        id,
-      )
+      same_value(before.sheet, after.sheet, first.theme, first.values, second.values, id)
     }
   }
 }
