@@ -24,7 +24,7 @@ type Action =
   | rename(name: Text, new_name: Text)
   | forget(name: Text)
   | remove(name: Text)
-  | add_theme(theme: Text, parent: Text)
+  | add_theme(theme: Text, parents: List<Text>)
   | remove_theme(theme: Text)
   | pair(text: Text, background: Text, ratio: Int?)
   | unpair(text: Text, background: Text)
@@ -57,7 +57,7 @@ fn Action.text(self) -> Text {
     :rename(name, new_name) => "RENAME {name} {new_name}"
     :forget(name) => "FORGET {name}"
     :remove(name) => "REMOVE {name}"
-    :add_theme(theme, parent) => "THEME {theme} {parent}"
+    :add_theme(theme, parents) => "THEME {theme} {parents.join(" ")}"
     :remove_theme(theme) => "REMOVE-THEME {theme}"
     :pair(text, background, none) => "PAIR {text} {background}"
     :pair(text, background, some(ratio)) => "PAIR {text} {background} {decimal(ratio, 2)}"
@@ -72,7 +72,7 @@ pub type Model {
   keys: Map<Text, Text> = Map(),  // By each name that works.
   current: Map<Text, Text> = Map(),  // Each key's current name.
   kinds: Map<Text, Kind> = Map(),  // By every key that there has ever been.
-  parents: Map<Text, Text> = Map.of_pairs([("base", "")]),  // In the order that they were added.
+  parents: Map<Text, List<Text>> = Map.of_pairs([("base", [])]),  // By theme, oldest first.
   formulas: Map<(Text, Text), Formula> = Map(),  // By theme and key.
   ratios: Map<(Text, Text), Int> = Map(),  // By the keys of text and background.
 }
@@ -137,14 +137,14 @@ fn Model.act(edit self, action: Action) {
       @current.swap_remove(key)
       @formulas.retain((place, _) => place.1 != key)
     }
-    :add_theme(theme, parent) => {
+    :add_theme(theme, parents) => {
       ensure(not @parents.has(theme), :exists)
-      ensure(@parents.has(parent), :missing)
-      @parents[theme] = parent
+      ensure(parents.all(parent => @parents.has(parent)), :missing)
+      @parents[theme] = parents
     }
     :remove_theme(theme) => {
       ensure(@parents.has(theme), :missing)
-      ensure(theme != "base" and not @parents.values().has(theme), :used)
+      ensure(theme != "base" and not @parents.values().flatten().has(theme), :used)
       @parents.retain((other, _) => other != theme)
       @formulas.retain((place, _) => place.0 != theme)
     }
@@ -155,9 +155,24 @@ fn Model.act(edit self, action: Action) {
   }
 }
 
-fn Model.formula(self, theme: Text, key: Text) -> Formula {
-  @formulas.get((theme, key)) else @formula(@parents[theme], key)
+fn Model.order(self, theme: Text) -> List<Text> {
+  places = [theme] + @parents[theme].flat_map(parent => @order(parent))
+  var order = List<Text>()
+  for at, name in places {
+    if places.find_last(name) == at { order.push(name) }
+  }
+
+  order
 }
+
+// The themes in the order that define the value. The first of them wins.
+fn Model.definers(self, theme: Text, key: Text) -> List<Text> {
+  @order(theme).filter(each => @formulas.has((each, key)))
+}
+
+fn Model.source(self, theme: Text, key: Text) -> Text { @definers(theme, key)[0] }
+
+fn Model.formula(self, theme: Text, key: Text) -> Formula { @formulas[(@source(theme, key), key)] }
 
 // `path` is the keys whose references led to this formula.
 fn Model.is_circular(self, theme: Text, formula: Formula, path: [Text]) -> Bool {
@@ -263,17 +278,13 @@ pub fn Model.view(self, theme: Text, used: [Text]) -> List<Text> {
   })
 }
 
-fn Model.source(self, theme: Text, key: Text) -> Text {
-  if @formulas.has((theme, key)) { theme } else { @source(@parents[theme], key) }
-}
-
 pub fn listing(lines: [Text], heading: Str = "OK") -> Text {
   (["{heading} {lines.size}"] + lines).join("\n")
 }
 
 // Checks all that the workbench can list, so that no step can change what it doesn't name.
 pub fn Model.check_listings(self, ask: fn(Str) -> Text) {
-  expect ask("THEMES") == listing(@parents.map((theme, parent) => "{theme} {parent}".trim_end()))
+  expect ask("THEMES") == listing(@parents.map((theme, parents) => ([theme] + parents).join(" ")))
 
   pairs = @ratios.map(((text, background), ratio) => {
     "{@current[text]} {@current[background]} {(F64(ratio) / 100.0).to_fixed(2)}"
@@ -294,6 +305,7 @@ pub fn Model.check_listings(self, ask: fn(Str) -> Text) {
     })
 
     expect ask("SHOW {theme}") == listing(values.sorted())
+    expect ask("ORDER {theme}") == listing(@order(theme))
   }
 }
 
@@ -341,6 +353,10 @@ fn Model.random_formula(self, kind: Kind, depth: Int = 0) -> Formula {
   }
 }
 
+fn Model.random_parents(self) -> List<Text> {
+  Set.of(List.filled_by(1 + Sim.below(3), _ => usually(@parents.keys(), themes))).keys()
+}
+
 fn Model.random_action(self) -> Action {
   kind = sim.one_of(Kind.all)
   (theme, name) = (usually(@parents.keys(), themes), @random_name(kind))
@@ -352,7 +368,7 @@ fn Model.random_action(self) -> Action {
     3 | 4 => :rename(name, sim.one_of([new_name, @random_name(kind)]))
     5 => :forget(usually(@keys.keys().filter(former => @current[@keys[former]] != former), names))
     6 | 7 => :remove(name)
-    8 | 9 => :add_theme(sim.one_of(themes), theme)
+    8 | 9 => :add_theme(sim.one_of(themes), @random_parents())
     10 => :remove_theme(theme)
     11 | 12 => :pair(@random_name(:color), @random_name(:color), sim.one_of(ratios))
     13 if not @ratios.is_empty() => {

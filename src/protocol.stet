@@ -7,11 +7,14 @@ import ./value { Kind }
 
 const max_steps = 1_000
 const max_watched = 5_000
+const max_parents = 8
+
+pub type ParentNames = List<Name> where 1 <= it.size <= max_parents
 
 // The steps of a change are accepted or refused together.
 pub type Request = change(List<Step>) | query(Query) | watch(theme: Name, names: List<Name>)
 
-pub type Query = show(theme: Name) | themes | pairs | former_names
+pub type Query = show(theme: Name) | order(theme: Name) | themes | pairs | former_names
 
 pub type Step =
   | add_token(kind: Kind, name: Name, expression: Expression<Name>)
@@ -20,7 +23,7 @@ pub type Step =
   | rename(name: Name, new_name: Name)
   | forget(former_name: Name)
   | remove_token(name: Name)
-  | add_theme(name: Name, parent: Name)
+  | add_theme(name: Name, parents: ParentNames)
   | remove_theme(name: Name)
   | pair(text: Name, background: Name, minimum: contrast.Minimum)
   | unpair(text: Name, background: Name)
@@ -31,11 +34,11 @@ table usage(command: Str) -> Str? {
   "INHERIT"                              => "theme name"
   "RENAME"                               => "name new-name"
   "FORGET" or "REMOVE" or "REMOVE-THEME" => "name"
-  "THEME"                                => "name parent"
+  "THEME"                                => "name parent..."
   "PAIR"                                 => "text background [ratio]"
   "UNPAIR"                               => "text background"
   "WATCH"                                => "a theme and names, on a line of its own"
-  "SHOW"                                 => "a theme, on a line of its own"
+  "SHOW" or "ORDER"                      => "a theme, on a line of its own"
   "THEMES" or "PAIRS" or "FORMER"        => "a line of its own"
   else                                   => none
 }
@@ -44,6 +47,7 @@ pub fn parse(line: Str) -> Request {
   words = line.words().list()
   match words {
     ["SHOW", theme] => :query(:show(parse_name(theme)))
+    ["ORDER", theme] => :query(:order(parse_name(theme)))
     ["THEMES"] => :query(:themes)
     ["PAIRS"] => :query(:pairs)
     ["FORMER"] => :query(:former_names)
@@ -77,7 +81,7 @@ fn parse_step(words: [Str]) -> Step {
     ["RENAME", name, new_name] => :rename(parse_name(name), parse_name(new_name))
     ["FORGET", name] => :forget(parse_name(name))
     ["REMOVE", name] => :remove_token(parse_name(name))
-    ["THEME", name, parent] => :add_theme(parse_name(name), parse_name(parent))
+    ["THEME", name, _, ..] => :add_theme(parse_name(name), parse_parents(words[2..]))
     ["REMOVE-THEME", name] => :remove_theme(parse_name(name))
     ["PAIR", text, background] =>
       :pair(parse_name(text), parse_name(background), contrast.default_minimum)
@@ -92,6 +96,12 @@ fn parse_step(words: [Str]) -> Step {
 }
 
 fn parse_name(word: Str) -> Name { Name.of(word) else fail Refusal(:syntax, "expected a name") }
+
+fn parse_parents(words: [Str]) -> ParentNames {
+  names = words.map(parse_name)
+  if Set.of(names).size < names.size { fail Refusal(:syntax, "a parent is repeated") }
+  ParentNames.of(names) else fail Refusal(:full, "a theme can have {max_parents} parents")
+}
 
 fn parse_minimum(word: Str) -> contrast.Minimum {
   contrast.parse_minimum(word) else fail Refusal(:syntax, "expected a ratio from 3 to 21")

@@ -4,15 +4,18 @@ import ./name { Name }
 import ./protocol { Query }
 import ./state { State }
 
-// The longest lines, rounded up. SHOW's has a definition, with up to 17 names in it.
+// The longest lines, rounded up. SHOW's has a definition, with up to 17 names in it, and THEMES's
+// has up to 9 names.
 const max_show_line_size = 1_600
+const max_themes_line_size = 600
 const max_other_line_size = 200
 
 // The most memory that it takes to build the reply, which is copied as it's sorted and joined.
 pub fn memory_for(state: State, query: Query) -> Int {
   max_reply_size = match query {
     :show(_) => state.sheet.tokens.size() * max_show_line_size
-    :themes => state.sheet.themes.size * max_other_line_size
+    :order(_) => state.sheet.themes.size * max_other_line_size
+    :themes => state.sheet.themes.size * max_themes_line_size
     :pairs => state.sheet.pairs.size() * max_other_line_size
     :former_names => state.sheet.ids.size() * max_other_line_size
   }
@@ -24,6 +27,7 @@ pub fn memory_for(state: State, query: Query) -> Int {
 pub fn run(state: State, query: Query) -> Text {
   lines = match query {
     :show(theme_name) => show(state, theme_name)
+    :order(theme_name) => state.palette(theme_name).theme.order.map(name => "{name}")
     :themes => state.sheet.themes.map((name, parents) => ([name] + parents.names).join(" "))
     :pairs => pairs(state)
     :former_names => former_names(state)

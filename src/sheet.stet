@@ -6,7 +6,7 @@ import server/store
 import ./contrast
 import ./expression { Definition, Expression, TokenId }
 import ./name { Name }
-import ./protocol { Step }
+import ./protocol { ParentNames, Step }
 import ./refusal { Refusal }
 import ./theme { Hierarchy, Parents }
 import ./token { Pair, Token }
@@ -63,7 +63,7 @@ fn Sheet.take_step(edit self, step: Step) {
     :rename(name, new_name) => @rename(name, new_name)
     :forget(name) => @forget(name)
     :remove_token(name) => @remove_token(name)
-    :add_theme(name, parent) => @add_theme(name, parent)
+    :add_theme(name, parents) => @add_theme(name, parents)
     :remove_theme(name) => @remove_theme(name)
     :pair(text, background, minimum) => @pair(text, background, minimum)
     :unpair(text, background) => @unpair(text, background)
@@ -217,13 +217,13 @@ fn Sheet.check_theme(self, name: Name) {
   if not @themes.has(name) { fail no_such_theme(name) }
 }
 
-fn Sheet.add_theme(edit self, name: Name, parent: Name) {
-  claim if succeeds { @took_step(old self, :add_theme(name, parent)) }
+fn Sheet.add_theme(edit self, name: Name, parents: ParentNames) {
+  claim if succeeds { @took_step(old self, :add_theme(name, parents)) }
 
   if @themes.has(name) { fail Refusal(:exists, "{name} is taken") }
   if @themes.size >= max_themes { fail Refusal(:full, "there can be {max_themes} themes") }
-  @check_theme(parent)
-  @themes[name] = Parents { names: [parent] }
+  for parent in parents { @check_theme(parent) }
+  @themes[name] = Parents { names: parents }
 }
 
 fn Sheet.remove_theme(edit self, name: Name) {

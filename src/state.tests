@@ -50,6 +50,8 @@ test "a refused edit is told why" {
     ("THEME base base", "exists base is taken"),
     ("THEME dark dark", "missing no theme is called dark"),
     ("SHOW dark", "missing no theme is called dark"),
+    ("ORDER dark", "missing no theme is called dark"),
+    ("ORDER base; THEMES", "syntax ORDER takes a theme, on a line of its own"),
     ("SET dark ink #000", "missing no theme is called dark"),
     ("INHERIT base ink", "missing base doesn't override ink"),
     ("SET base inc #000", "missing no value is called inc"),
@@ -112,6 +114,74 @@ test "two themes can refer in opposite directions" {
 test "a value has the same kind in every theme" {
   var state = with_themes()
   expect send(edit state, "SET live gap #000") == "ERR kind live: gap has to be a size"
+}
+
+// ## Several parents
+
+fn with_branches() -> State {
+  state_after([
+    "SIZE gap 8px; SIZE gutter 16px",
+    "THEME sports base; THEME dark base; THEME both sports dark",
+  ])
+}
+
+test "an earlier parent wins, and a later one supplies what it leaves to base" {
+  var state = with_branches()
+  expect send(edit state, "SET sports gap 1px; SET dark gap 2px") == "OK"
+  expect send(edit state, "SET dark gutter scale(gap, 3)") == "OK"
+  expect send(edit state, "SHOW both") == "OK 2\ngap 1px sports 1px\ngutter 3px dark scale(gap, 3)"
+  expect send(edit state, "ORDER both") == "OK 4\nboth\nsports\ndark\nbase"
+  expect send(edit state, "ORDER base") == "OK 1\nbase"
+}
+
+test "an earlier parent never wins over its own descendant" {
+  var state = with_branches()
+  expect send(edit state, "THEME live sports; THEME late base sports live") == "OK"
+  expect send(edit state, "SET sports gap 1px; SET live gap 2px") == "OK"
+  expect send(edit state, "ORDER late") == "OK 4\nlate\nlive\nsports\nbase"
+  expect send(edit state, "SHOW late").starts_with("OK 2\ngap 2px live 2px\n")
+  expect send(edit state, "THEMES").ends_with("\nlate base sports live")
+}
+
+test "a combined theme can take a definition that none of its parents uses" {
+  var state = with_branches()
+  expect send(edit state, "THEME live sports; THEME mixed both live") == "OK"
+  expect send(edit state, "SET sports gap 1px; SET dark gap 2px") == "OK"
+  expect send(edit state, "ORDER mixed") == "OK 6\nmixed\nboth\ndark\nlive\nsports\nbase"
+  expect send(edit state, "SHOW mixed").starts_with("OK 2\ngap 2px dark")
+  expect send(edit state, each("SHOW both", "SHOW live")).starts_with("OK 2\ngap 1px sports")
+}
+
+test "a cycle that only a combination has is refused, whichever parent the edit was made in" {
+  var state = with_branches()
+  (first, second) = each(("sports", "dark"), ("dark", "sports"))
+  expect send(edit state, "SET {first} gap gutter") == "OK"
+  expect send(edit state, "SET {second} gutter gap") == "ERR cycle both: gap -> gutter -> gap"
+  expect send(edit state, "REMOVE-THEME both; SET {second} gutter gap") == "OK"
+  expect send(edit state, "THEME both sports dark") == "ERR cycle both: gap -> gutter -> gap"
+}
+
+test "a theme can't be removed while it's any of another's parents" {
+  var state = with_branches()
+  parent = each("sports", "dark")
+  expect send(edit state, "REMOVE-THEME {parent}")
+    == "ERR used another theme inherits from {parent}"
+}
+
+test "a theme has one to eight different parents, which exist" {
+  var state = state_after([steps(9, i => "THEME t{i} base")])
+  eight = "t0 t1 t2 t3 t4 t5 t6 t7"
+  for (parents, reply) in [
+    ("", "ERR syntax THEME takes name parent..."),
+    ("t0 t1 t0", "ERR syntax a parent is repeated"),
+    ("t0 T1", "ERR syntax expected a name"),
+    ("t0 nope", "ERR missing no theme is called nope"),
+    ("{eight} t8", "ERR full a theme can have 8 parents"),
+    ("{eight} t0", "ERR syntax a parent is repeated"),
+    (eight, "OK"),
+  ] {
+    expect send(edit state, "THEME x {parents}") == reply
+  }
 }
 
 // ## Contrast

@@ -57,8 +57,14 @@ pub fn linearize(hierarchy: Hierarchy) -> Map<Name, Theme> {
   themes
 }
 
+// A theme that several parents lead to keeps only its last place, and so follows its descendants.
 fn inherit(name: Name, parents: [Name], themes: Map<Name, Theme>) -> Theme {
   var order: List<Name> = [name]
-  for parent in parents { order.extend(themes[parent].order) }
+  for parent in parents {
+    inherited = themes[parent].order
+    order.retain(earlier => not inherited.has(earlier))
+    order.extend(inherited)
+  }
+
   Theme { order }
 }
