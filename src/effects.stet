@@ -45,6 +45,8 @@ spec fn Sheet.has_subjects_of(self, step: Step) -> Bool {
       @themes.has(theme_name) and @ids.row(name) is not none
     :rename(name, _) | :forget(name) | :remove_token(name) => @ids.row(name) is not none
     :add_theme(_, parents) => every parent in parents { @themes.has(parent) }
+    :set_parents(theme_name, parents) => @themes.has(theme_name)
+      and every parent in parents { @themes.has(parent) }
     :remove_theme(theme_name) => @themes.has(theme_name)
     :pair(text, background, _) | :unpair(text, background) =>
       @ids.row(text) is not none and @ids.row(background) is not none
@@ -129,6 +131,7 @@ spec fn Sheet.themes_follow(self, before: Sheet, step: Step) -> Bool {
     (was, now) = (before.themes.get(name), @themes.get(name))
     match step {
       :add_theme(added, parents) if name == added => was is none and now?.names == parents
+      :set_parents(target, parents) if name == target => now?.names == parents
       :remove_theme(removed) if name == removed => now is none
       else => now == was
     }

@@ -105,6 +105,17 @@ test "a data folder from when a theme had one parent opens with every answer unc
   })
 }
 
+test "themes from that folder can be given several parents, which survive a restart" {
+  with_server(() => {
+    start_on_one_parent_data()
+    expect send("before", "PARENTS derby dark live") == "OK"
+
+    restart(each(Stop.all))
+    expect send("after", "THEMES").ends_with("\nlive sports\nderby dark live")
+    expect send("after", "WATCH derby ink gap") == "OK 2\nink #eeeeee\ngap 12px"
+  })
+}
+
 test "the themes can be read after a restart on a full disk" {
   with_server(() => {
     expect send("before", "SIZE gap 8px; THEME dark base") == "OK"
@@ -228,6 +239,23 @@ test "when two editors add the same name at once, only one succeeds" {
   with_server(() => {
     replies = simulate(only: [], () => tasks.map(["ann", "bo"], who => send(who, "SIZE gap 8px")))
     expect replies.sorted() == ["ERR exists gap is taken", "OK"]
+  })
+}
+
+test "when two editors make two themes each other's parent at once, only one succeeds" {
+  with_server(() => {
+    expect send("ann", "THEME sports base; THEME dark base") == "OK"
+    edits = [("ann", "PARENTS sports dark"), ("bo", "PARENTS dark sports")]
+    replies = simulate(only: [], () => tasks.map(edits, ((who, line)) => send(who, line)))
+
+    (loser, themes) = if replies[0] == "OK" {
+      ("dark", "sports dark\ndark base")
+    } else {
+      ("sports", "sports base\ndark sports")
+    }
+
+    expect replies.sorted() == ["ERR cycle {loser}: it would descend from itself", "OK"]
+    expect send("cy", "THEMES") == "OK 3\nbase\n{themes}"
   })
 }
 

@@ -25,6 +25,7 @@ type Action =
   | forget(name: Text)
   | remove(name: Text)
   | add_theme(theme: Text, parents: List<Text>)
+  | set_parents(theme: Text, parents: List<Text>)
   | remove_theme(theme: Text)
   | pair(text: Text, background: Text, ratio: Int?)
   | unpair(text: Text, background: Text)
@@ -58,6 +59,7 @@ fn Action.text(self) -> Text {
     :forget(name) => "FORGET {name}"
     :remove(name) => "REMOVE {name}"
     :add_theme(theme, parents) => "THEME {theme} {parents.join(" ")}"
+    :set_parents(theme, parents) => "PARENTS {theme} {parents.join(" ")}"
     :remove_theme(theme) => "REMOVE-THEME {theme}"
     :pair(text, background, none) => "PAIR {text} {background}"
     :pair(text, background, some(ratio)) => "PAIR {text} {background} {decimal(ratio, 2)}"
@@ -140,6 +142,11 @@ fn Model.act(edit self, action: Action) {
     :add_theme(theme, parents) => {
       ensure(not @parents.has(theme), :exists)
       ensure(parents.all(parent => @parents.has(parent)), :missing)
+      @parents[theme] = parents
+    }
+    :set_parents(theme, parents) => {
+      ensure(([theme] + parents).all(each => @parents.has(each)), :missing)
+      ensure(not parents.any(parent => @order(parent).has(theme)), :cycle)
       @parents[theme] = parents
     }
     :remove_theme(theme) => {
@@ -254,6 +261,10 @@ fn Model.judge(edit self, actions: [Action], reply: Str) {
   for action in actions {
     draft.act(action) catch reason {
       expect reply.starts_with("ERR {reason.name} ")
+      if reason is :cycle and action is :set_parents(theme, _) {
+        expect reply.starts_with("ERR cycle {theme}:")
+      }
+
       return
     }
   }
@@ -362,7 +373,7 @@ fn Model.random_action(self) -> Action {
   (theme, name) = (usually(@parents.keys(), themes), @random_name(kind))
   new_name = usually(names.filter(candidate => not @keys.has(candidate)), names)
   defined_here = @keys.keys().filter(candidate => @formulas.has((theme, @keys[candidate])))
-  match Sim.below(20) {
+  match Sim.below(24) {
     0 | 1 => :add(kind, new_name, @random_formula(kind))
     2 => :inherit(theme, usually(defined_here, names))
     3 | 4 => :rename(name, sim.one_of([new_name, @random_name(kind)]))
@@ -375,6 +386,11 @@ fn Model.random_action(self) -> Action {
       (text, background) = sim.one_of(@ratios.keys())
       :unpair(usually([@current[text]], names), usually([@current[background]], names))
     }
+    14 | 15 => :set_parents(theme, @random_parents())
+    16 => :add_theme(
+      usually(themes.filter(each => not @parents.has(each)), themes),
+      @random_parents(),
+    )
     else => :set(theme, name, @random_formula(kind))
   }
 }

@@ -24,6 +24,7 @@ pub type Step =
   | forget(former_name: Name)
   | remove_token(name: Name)
   | add_theme(name: Name, parents: ParentNames)
+  | set_parents(theme: Name, parents: ParentNames)
   | remove_theme(name: Name)
   | pair(text: Name, background: Name, minimum: contrast.Minimum)
   | unpair(text: Name, background: Name)
@@ -35,6 +36,7 @@ table usage(command: Str) -> Str? {
   "RENAME"                               => "name new-name"
   "FORGET" or "REMOVE" or "REMOVE-THEME" => "name"
   "THEME"                                => "name parent..."
+  "PARENTS"                              => "theme parent..."
   "PAIR"                                 => "text background [ratio]"
   "UNPAIR"                               => "text background"
   "WATCH"                                => "a theme and names, on a line of its own"
@@ -82,6 +84,7 @@ fn parse_step(words: [Str]) -> Step {
     ["FORGET", name] => :forget(parse_name(name))
     ["REMOVE", name] => :remove_token(parse_name(name))
     ["THEME", name, _, ..] => :add_theme(parse_name(name), parse_parents(words[2..]))
+    ["PARENTS", theme, _, ..] => :set_parents(parse_name(theme), parse_parents(words[2..]))
     ["REMOVE-THEME", name] => :remove_theme(parse_name(name))
     ["PAIR", text, background] =>
       :pair(parse_name(text), parse_name(background), contrast.default_minimum)

@@ -1,5 +1,6 @@
-// What the editors have written. A step here checks only its own names and the quotas. Whether the
-// sheet resolves is for state.stet to check, once the edit is complete.
+// What the editors have written. A step here checks only its own names, the quotas, and that no
+// theme descends from itself. Whether the sheet resolves is for state.stet to check, once the edit
+// is complete.
 part effects, validity
 
 import server/store
@@ -64,6 +65,7 @@ fn Sheet.take_step(edit self, step: Step) {
     :forget(name) => @forget(name)
     :remove_token(name) => @remove_token(name)
     :add_theme(name, parents) => @add_theme(name, parents)
+    :set_parents(name, parents) => @set_parents(name, parents)
     :remove_theme(name) => @remove_theme(name)
     :pair(text, background, minimum) => @pair(text, background, minimum)
     :unpair(text, background) => @unpair(text, background)
@@ -224,6 +226,15 @@ fn Sheet.add_theme(edit self, name: Name, parents: ParentNames) {
   if @themes.size >= max_themes { fail Refusal(:full, "there can be {max_themes} themes") }
   for parent in parents { @check_theme(parent) }
   @themes[name] = Parents { names: parents }
+}
+
+fn Sheet.set_parents(edit self, name: Name, parents: ParentNames) {
+  claim if succeeds { @took_step(old self, :set_parents(name, parents)) }
+
+  @check_theme(name)
+  for parent in parents { @check_theme(parent) }
+  @themes[name] = Parents { names: parents }
+  if theme.is_circular(@themes) { fail Refusal(:cycle, "{name}: it would descend from itself") }
 }
 
 fn Sheet.remove_theme(edit self, name: Name) {

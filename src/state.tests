@@ -50,6 +50,8 @@ test "a refused edit is told why" {
     ("THEME base base", "exists base is taken"),
     ("THEME dark dark", "missing no theme is called dark"),
     ("SHOW dark", "missing no theme is called dark"),
+    ("PARENTS dark base", "missing no theme is called dark"),
+    ("PARENTS base base dark", "missing no theme is called dark"),
     ("ORDER dark", "missing no theme is called dark"),
     ("ORDER base; THEMES", "syntax ORDER takes a theme, on a line of its own"),
     ("SET dark ink #000", "missing no theme is called dark"),
@@ -170,9 +172,11 @@ test "a theme can't be removed while it's any of another's parents" {
 
 test "a theme has one to eight different parents, which exist" {
   var state = state_after([steps(9, i => "THEME t{i} base")])
+  expect send(edit state, "THEME old base") == "OK"
+  (command, theme, usage) = each(("THEME", "new", "name"), ("PARENTS", "old", "theme"))
   eight = "t0 t1 t2 t3 t4 t5 t6 t7"
   for (parents, reply) in [
-    ("", "ERR syntax THEME takes name parent..."),
+    ("", "ERR syntax {command} takes {usage} parent..."),
     ("t0 t1 t0", "ERR syntax a parent is repeated"),
     ("t0 T1", "ERR syntax expected a name"),
     ("t0 nope", "ERR missing no theme is called nope"),
@@ -180,8 +184,54 @@ test "a theme has one to eight different parents, which exist" {
     ("{eight} t0", "ERR syntax a parent is repeated"),
     (eight, "OK"),
   ] {
-    expect send(edit state, "THEME x {parents}") == reply
+    expect send(edit state, "{command} {theme} {parents}") == reply
   }
+}
+
+// ## Changing parents
+
+test "a theme that's given other parents keeps its overrides, its children and its place" {
+  var state = with_branches()
+  expect send(edit state, "THEME print base; SET print gap 3px; SET sports gutter gap") == "OK"
+  expect send(edit state, "PARENTS sports print dark") == "OK"
+  expect send(edit state, "THEMES")
+    == "OK 5\nbase\nsports print dark\ndark base\nboth sports dark\nprint base"
+  expect send(edit state, "ORDER both") == "OK 5\nboth\nsports\nprint\ndark\nbase"
+  expect send(edit state, "SHOW both") == "OK 2\ngap 3px print 3px\ngutter 3px sports gap"
+
+  expect send(edit state, "REMOVE-THEME print").starts_with("ERR used")
+  expect send(edit state, "PARENTS sports base; REMOVE-THEME print") == "OK"
+  expect send(edit state, "SHOW both") == "OK 2\ngap 8px base 8px\ngutter 8px sports gap"
+}
+
+test "no theme can descend from itself, even if a later step would undo it" {
+  var state = with_branches()
+  for (line, theme) in [
+    ("PARENTS dark dark", "dark"),
+    ("PARENTS dark base both", "dark"),
+    ("PARENTS base base", "base"),
+    ("PARENTS base both", "base"),
+    ("PARENTS sports both; PARENTS sports base", "sports"),
+    ("PARENTS sports dark; PARENTS dark sports", "dark"),
+    ("THEME new both; PARENTS dark new; SET nope gap 1px", "dark"),
+  ] {
+    expect send(edit state, line) == "ERR cycle {theme}: it would descend from itself"
+  }
+
+  expect send(edit state, "PARENTS both base; PARENTS sports both") == "OK"
+}
+
+test "only the outcome of changing parents has to be free of circular references" {
+  var state = with_branches()
+  expect send(edit state, "PARENTS both sports; SET sports gap gutter; SET dark gutter gap") == "OK"
+  expect send(edit state, "PARENTS both dark sports") == "ERR cycle both: gap -> gutter -> gap"
+  expect send(edit state, "PARENTS both dark sports; SET both gap 1px") == "OK"
+}
+
+test "a refusal names the theme that was added first, even if it's a child of a later one" {
+  var state = with_branches()
+  expect send(edit state, "THEME print base; PARENTS dark print") == "OK"
+  expect send(edit state, "SET print gap gap") == "ERR cycle dark: gap -> gap"
 }
 
 // ## Contrast

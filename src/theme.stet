@@ -47,6 +47,8 @@ fn parents_first(hierarchy: Hierarchy) -> List<Name>? {
   positions.map(position => hierarchy.key_at(position))
 }
 
+pub fn is_circular(hierarchy: Hierarchy) -> Bool { parents_first(hierarchy) is none }
+
 // Works out every theme's order.
 pub fn linearize(hierarchy: Hierarchy) -> Map<Name, Theme> {
   var themes = Map<Name, Theme>()
