@@ -289,6 +289,18 @@ pub fn Model.view(self, theme: Text, used: [Text]) -> List<Text> {
   })
 }
 
+fn Model.descends_from(self, theme: Text, ancestor: Text) -> Bool {
+  @parents[theme].any(parent => parent == ancestor or @descends_from(parent, ancestor))
+}
+
+fn Model.clashes(self, theme: Text) -> List<Text> {
+  @current.filter_map((key, name) => {
+    definers = @definers(theme, key)
+    hidden = definers[1..].filter(other => not @descends_from(definers[0], other))
+    if hidden.is_empty() { none } else { ([name, definers[0]] + hidden).join(" ") }
+  })
+}
+
 pub fn listing(lines: [Text], heading: Str = "OK") -> Text {
   (["{heading} {lines.size}"] + lines).join("\n")
 }
@@ -317,6 +329,7 @@ pub fn Model.check_listings(self, ask: fn(Str) -> Text) {
 
     expect ask("SHOW {theme}") == listing(values.sorted())
     expect ask("ORDER {theme}") == listing(@order(theme))
+    expect ask("CLASHES {theme}") == listing(@clashes(theme).sorted())
   }
 }
 

@@ -14,7 +14,13 @@ pub type ParentNames = List<Name> where 1 <= it.size <= max_parents
 // The steps of a change are accepted or refused together.
 pub type Request = change(List<Step>) | query(Query) | watch(theme: Name, names: List<Name>)
 
-pub type Query = show(theme: Name) | order(theme: Name) | themes | pairs | former_names
+pub type Query =
+  | show(theme: Name)
+  | order(theme: Name)
+  | clashes(theme: Name)
+  | themes
+  | pairs
+  | former_names
 
 pub type Step =
   | add_token(kind: Kind, name: Name, expression: Expression<Name>)
@@ -40,7 +46,7 @@ table usage(command: Str) -> Str? {
   "PAIR"                                 => "text background [ratio]"
   "UNPAIR"                               => "text background"
   "WATCH"                                => "a theme and names, on a line of its own"
-  "SHOW" or "ORDER"                      => "a theme, on a line of its own"
+  "SHOW" or "ORDER" or "CLASHES"         => "a theme, on a line of its own"
   "THEMES" or "PAIRS" or "FORMER"        => "a line of its own"
   else                                   => none
 }
@@ -50,6 +56,7 @@ pub fn parse(line: Str) -> Request {
   match words {
     ["SHOW", theme] => :query(:show(parse_name(theme)))
     ["ORDER", theme] => :query(:order(parse_name(theme)))
+    ["CLASHES", theme] => :query(:clashes(parse_name(theme)))
     ["THEMES"] => :query(:themes)
     ["PAIRS"] => :query(:pairs)
     ["FORMER"] => :query(:former_names)

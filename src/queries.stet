@@ -10,11 +10,15 @@ const max_show_line_size = 1_600
 const max_themes_line_size = 600
 const max_other_line_size = 200
 
+// What one override can add to CLASHES: its theme's name, and half of its value's.
+const max_clash_size = 100
+
 // The most memory that it takes to build the reply, which is copied as it's sorted and joined.
 pub fn memory_for(state: State, query: Query) -> Int {
   max_reply_size = match query {
     :show(_) => state.sheet.tokens.size() * max_show_line_size
     :order(_) => state.sheet.themes.size * max_other_line_size
+    :clashes(_) => state.sheet.override_count() * max_clash_size
     :themes => state.sheet.themes.size * max_themes_line_size
     :pairs => state.sheet.pairs.size() * max_other_line_size
     :former_names => state.sheet.ids.size() * max_other_line_size
@@ -28,6 +32,7 @@ pub fn run(state: State, query: Query) -> Text {
   lines = match query {
     :show(theme_name) => show(state, theme_name)
     :order(theme_name) => state.palette(theme_name).theme.order.map(name => "{name}")
+    :clashes(theme_name) => clashes(state, theme_name)
     :themes => state.sheet.themes.map((name, parents) => ([name] + parents.names).join(" "))
     :pairs => pairs(state)
     :former_names => former_names(state)
@@ -44,6 +49,22 @@ fn show(state: State, theme_name: Name) -> List<Text> {
     definition = expression.write(token.definition_in(theme), id => state.sheet.name_of(id))
     "{token.name} {palette.values[row.key()].css()} {token.source_in(theme)} {definition}"
   })
+
+  lines.sorted()
+}
+
+// A winner is meant to hide its own ancestors' overrides, so only the others' are clashes.
+fn clashes(state: State, theme_name: Name) -> List<Text> {
+  theme = state.palette(theme_name).theme
+  var lines = List<Text>()
+  for row in state.sheet.tokens.all() {
+    token = row.value()
+    winner = state.palette(token.source_in(theme)).theme
+    hidden = theme.order.filter(name => token.overrides.has(name) and not winner.order.has(name))
+    if not hidden.is_empty() {
+      lines.push("{token.name} {winner.name()} {hidden.join(" ")}")
+    }
+  }
 
   lines.sorted()
 }

@@ -153,8 +153,12 @@ fn Sheet.remove_token(edit self, name: Name) {
   @tokens.remove(id)
 }
 
+pub fn Sheet.override_count(self) -> Int {
+  @tokens.all().map(row => row.value().overrides.size).sum()
+}
+
 pub fn Sheet.check_override_quota(self) {
-  if @tokens.all().map(row => row.value().overrides.size).sum() > max_overrides {
+  if @override_count() > max_overrides {
     fail Refusal(:full, "there can be {max_overrides} overrides")
   }
 }

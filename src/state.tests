@@ -52,6 +52,7 @@ test "a refused edit is told why" {
     ("SHOW dark", "missing no theme is called dark"),
     ("PARENTS dark base", "missing no theme is called dark"),
     ("PARENTS base base dark", "missing no theme is called dark"),
+    ("CLASHES dark", "missing no theme is called dark"),
     ("ORDER dark", "missing no theme is called dark"),
     ("ORDER base; THEMES", "syntax ORDER takes a theme, on a line of its own"),
     ("SET dark ink #000", "missing no theme is called dark"),
@@ -186,6 +187,31 @@ test "a theme has one to eight different parents, which exist" {
   ] {
     expect send(edit state, "{command} {theme} {parents}") == reply
   }
+}
+
+test "a clash lists every hidden theme that the winner doesn't descend from" {
+  var state = with_branches()
+  for line in [
+    "THEME live sports; THEME night dark; THEME all live night; THEME other base",
+    "SET live gap 1px; SET sports gap 2px; SET dark gap 1px; SET night gap 1px; SET other gap 5px",
+    "SET dark gutter 1px; SET sports gutter 2px; RENAME gutter column",
+  ] {
+    expect send(edit state, line) == "OK"
+  }
+
+  expect send(edit state, "CLASHES all") == "OK 2\ncolumn sports dark\ngap live night dark"
+  expect send(edit state, each("CLASHES base", "CLASHES live", "CLASHES night")) == "OK 0"
+}
+
+test "an override settles a clash for its own theme, and for those that inherit it" {
+  var state = with_branches()
+  expect send(edit state, "THEME derby both; SET sports gap 1px; SET dark gap 2px") == "OK"
+  expect send(edit state, "SET derby gap 3px") == "OK"
+  expect send(edit state, "CLASHES derby") == "OK 0"
+  expect send(edit state, "CLASHES both") == "OK 1\ngap sports dark"
+
+  expect send(edit state, "INHERIT derby gap; SET both gap 3px") == "OK"
+  expect send(edit state, each("CLASHES both", "CLASHES derby")) == "OK 0"
 }
 
 // ## Changing parents
