@@ -408,12 +408,25 @@ fn Model.random_action(self) -> Action {
   }
 }
 
+// The other actions seldom leave many themes that override the same values, so these do little
+// else.
+fn Model.random_inheritance(self) -> Action {
+  (theme, kind) = (sim.one_of(@parents.keys()), sim.one_of(Kind.all))
+  match Sim.below(4) {
+    0 if @parents.size < 8 => :add_theme("t{@parents.size}", @random_parents())
+    0 | 1 => :set_parents(theme, @random_parents())
+    else => :set(theme, @random_name(kind), @random_formula(kind))
+  }
+}
+
 // Sends one edit, and judges the reply.
-pub fn Model.try_edit(edit self, ask: fn(Str) -> Text) {
+pub fn Model.try_edit(edit self, ask: fn(Str) -> Text, is_inheritance: Bool = false) {
   actions = if @kinds.is_empty() {
     first_edit
   } else {
-    List.filled_by(sim.one_of([1, 1, 2, 3]), _ => @random_action())
+    List.filled_by(sim.one_of([1, 1, 2, 3]), _ => {
+      if is_inheritance { @random_inheritance() } else { @random_action() }
+    })
   }
 
   @judge(actions, ask(actions.map(action => action.text()).join("; ")))
@@ -439,10 +452,10 @@ fn Client.catch_up(edit self, state: State, model: Model) {
   @lines = fresh
 }
 
-test "edits are judged, and previews are patched, just as the model says" (_seed: u64) {
+fn compare_with_model(is_inheritance: Bool) {
   var state = state_after([]), model = Model(), clients = List<Client>()
   for round in 0..100 {
-    model.try_edit(line => send(edit state, line))
+    model.try_edit(line => send(edit state, line), is_inheritance)
     model.check_listings(line => send(edit state, line))
 
     clients.retain(client => model.parents.has(client.preview.theme))
@@ -454,4 +467,12 @@ test "edits are judged, and previews are patched, just as the model says" (_seed
       clients.push(connect(state, model, sim.one_of(model.themes())))
     }
   }
+}
+
+test "edits are judged, and previews are patched, just as the model says" (_seed: u64) {
+  compare_with_model(is_inheritance: false)
+}
+
+test "so are edits to themes that combine many others" (_seed: u64) {
+  compare_with_model(is_inheritance: true)
 }
