@@ -87,6 +87,7 @@ fn edit_under_load(port: net.Port) {
   var sockets = List<net.Conn>()
   for _ in 0..=preview_count { sockets.push(net.connect("127.0.0.1", port)) }
   var editor = listener.wrap_outgoing(sockets[0].id(), 60s)
+  add_dense_themes(edit editor)
   build_site(edit editor)
 
   var previews = List<Connection>()
@@ -108,6 +109,47 @@ fn edit_under_load(port: net.Port) {
   ask(edit editor, "SHOW t99", "OK {token_count}")
   for _ in 0..token_count { _ = read_line(edit editor) }
   ask(edit editor, "WATCH base{" a".repeat(5_001)}", "ERR full a preview can use 5000 names")
+}
+
+// ## Several parents
+
+// The eight themes before this one, or as many as there are, oldest first.
+fn parents_of(theme: Int) -> Text {
+  List.filled_by(theme - 1, i => "t{i + 1}").last_items(8).join(" ")
+}
+
+fn add_dense_themes(edit editor: Connection) {
+  steps = List.filled_by(98, i => "THEME t{i + 2} {parents_of(i + 2)}")
+  start = Clock.monotonic()
+  ask(edit editor, "THEME t1 base;{steps.join(";")}", "OK")
+  if Clock.monotonic() - start > 1s { panic("combining themes took over a second") }
+
+  removals = List.filled_by(99, i => "REMOVE-THEME t{99 - i}")
+  ask(edit editor, removals.join(";"), "OK")
+}
+
+// Makes the four themes that override the whole chain into branches, which all the rest combine.
+fn combine_themes(port: net.Port) {
+  socket = net.connect("127.0.0.1", port)
+  var editor = listener.wrap_outgoing(socket.id(), 60s)
+  steps = List.filled_by(1_000, i => {
+    theme = i % 99 + 1
+    "PARENTS t{theme} {if theme <= 4 { "base" } else { parents_of(theme) }}"
+  })
+
+  ask(edit editor, steps.join(";"), "OK")
+  ask(edit editor, "PARENTS t1 t99", "ERR cycle t1: it would descend from itself")
+  crowd = List.filled_by(75_000, i => "t{i}").join(" ")
+  ask(edit editor, "PARENTS t1 {crowd}", "ERR full a theme can have 8 parents")
+
+  ask(edit editor, "ORDER t99", "OK 100")
+  for theme in reverse 5..100 { expect_line(edit editor, "t{theme}") }
+  for theme in ["t1", "t2", "t3", "t4", "base"] { expect_line(edit editor, theme) }
+
+  // t5's own overrides settle the first eight.
+  clashes = List.filled_by(token_count - 10, i => "{name(i + 9)} t1 t2 t3 t4")
+  ask(edit editor, "CLASHES t99", "OK {clashes.size}")
+  for line in clashes.sorted() { expect_line(edit editor, line) }
 }
 
 // ## Little memory
@@ -168,4 +210,5 @@ fn main() {
   little_memory = exec.EnvVar { name: "STET_MEMORY", value: "256M" }
   with_server(port, [little_memory], () => edit_among_listings(port))
   with_server(port, [little_memory], () => fill_with_previews(port))
+  with_server(port, [little_memory], () => combine_themes(port))
 }
