@@ -230,10 +230,14 @@ fn Sheet.add_theme(edit self, name: Name, parents: ParentNames) {
   if @themes.size >= max_themes { fail Refusal(:full, "there can be {max_themes} themes") }
   for parent in parents { @check_theme(parent) }
   @themes[name] = Parents { names: parents }
+  prove if (old self).is_valid() { theme.is_acyclic(@themes) } by {
+    theme.stays_acyclic(old @themes, @themes)
+  }
 }
 
 fn Sheet.set_parents(edit self, name: Name, parents: ParentNames) {
   claim if succeeds { @took_step(old self, :set_parents(name, parents)) }
+  claim @themes.keys() == (old @themes).keys()  // It keeps its place.
 
   @check_theme(name)
   for parent in parents { @check_theme(parent) }
@@ -251,6 +255,10 @@ fn Sheet.remove_theme(edit self, name: Name) {
   }
 
   @themes.retain((other, _) => other != name)
+  prove if (old self).is_valid() { theme.is_acyclic(@themes) } by {
+    theme.stays_acyclic(old @themes, @themes)
+  }
+
   ids = @tokens.all().keys()
   for done, id in ids {
     invariant every other: TokenId {

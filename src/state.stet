@@ -39,9 +39,10 @@ pub fn State.new() -> State {
   state
 }
 
-// Every theme has a palette that follows from the sheet, and no other name has one.
+// Every theme has an order and a palette that follow from the sheet, and no other name has one.
 pub spec fn State.is_sound(self) -> Bool {
   (every name: Name { @has_palette(name) == @sheet.themes.has(name) })
+    and theme.linearize(@sheet.themes) returns _
     and every name, _ in @sheet.themes {
       @palettes.row(name) is some(found)
         and theme.linearize(@sheet.themes).get(name) == found.theme

@@ -5,7 +5,8 @@ pub spec fn Sheet.is_valid(self) -> Bool {
   @names_match()
     and @ids_are_spent()
     and @pairs_are_colors()
-    and @themes_descend()
+    and theme.is_rooted(@themes)
+    and theme.is_acyclic(@themes)
     and @overrides_have_themes()
 }
 
@@ -37,14 +38,6 @@ spec fn Sheet.pairs_are_colors(self) -> Bool {
         and @tokens.row(pair.text)?.kind == :color
         and @tokens.row(pair.background)?.kind == :color
     }
-  }
-}
-
-// Base is there and has no parents. Each other theme has some, which are there too.
-spec fn Sheet.themes_descend(self) -> Bool {
-  @themes.has(theme.base) and every name, parents in @themes {
-    (name == theme.base) == parents.names.is_empty()
-      and every parent in parents.names { @themes.has(parent) }
   }
 }
 

@@ -14,6 +14,68 @@ pub proof fn themes_inherit(state: State, id: TokenId, name: Name) {
       (none, parents) => parents.size >= 2
     }
   }
+
+  themes = theme.linearize(state.sheet.themes)
+  if themes.has(name) and state.sheet.themes[name].names is [parent_name] {
+    theme.only_child_extends_order(themes, state.sheet.themes, name, parent_name)
+  }
+}
+
+// **Which definition wins.** It's that of the first theme in the order that has one.
+pub proof fn first_definition_wins(state: State, id: TokenId, name: Name, place: Size) {
+  require state.sheet.is_valid() and state.is_sound()
+
+  claim if state.sheet.tokens.row(id) is some(token)
+      and state.palettes.row(name) is some(found)
+      and found.theme.order.get(place) is some(winner)
+      and token.own_definition(winner) is some(definition)
+      and (every earlier in found.theme.order[..place] { token.own_definition(earlier) is none }) {
+    token.source_in(found.theme) == winner and token.definition_in(found.theme) == definition
+  }
+
+  themes = theme.linearize(state.sheet.themes)
+  if themes.has(name) { theme.base_is_last(themes, state.sheet.themes, name) }
+}
+
+// **No override is bypassed.** A theme never takes a definition from an ancestor if it overrides
+// the token itself, or if one of its other ancestors that descends from that one does.
+pub proof fn nearer_override_wins(
+  state: State,
+  id: TokenId,
+  name: Name,
+  nearer: Name,
+  ancestor: Name,
+) {
+  require state.sheet.is_valid() and state.is_sound()
+  require nearer == name or theme.descends(state.sheet.themes, name, nearer)
+  require theme.descends(state.sheet.themes, nearer, ancestor)
+
+  claim if state.sheet.tokens.row(id) is some(token)
+      and state.palettes.row(name) is some(found)
+      and token.overrides.has(nearer) {
+    source = token.source_in(found.theme)
+    source != ancestor and token.own_definition(source) == token.definition_in(found.theme)
+  }
+
+  themes = theme.linearize(state.sheet.themes)
+  if themes.has(name) {
+    order = themes[name].order
+    if nearer != name {
+      theme.ancestors_come_later(state.sheet.themes, order, name, nearer)
+    }
+
+    theme.ancestors_come_later(state.sheet.themes, order, nearer, ancestor)
+  }
+}
+
+// **Descent.** No theme descends from itself, and all but base descend from base.
+pub proof fn themes_descend(state: State, name: Name) {
+  require state.sheet.is_valid() and state.is_sound() and state.sheet.themes.has(name)
+  claim not theme.descends(state.sheet.themes, name, name)
+  claim name == theme.base or theme.descends(state.sheet.themes, name, theme.base)
+
+  themes = theme.linearize(state.sheet.themes)
+  theme.descends_from_base(state.sheet.themes, themes[name].order, name)
 }
 
 // **No cycles.** In no theme does a chain of references lead back to where it began.
