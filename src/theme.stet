@@ -82,13 +82,7 @@ fn parents_first(hierarchy: Hierarchy) -> List<Name>? {
       lists_parents(edges, hierarchy, earlier, hierarchy.value_at(earlier).names)
     }
 
-    for done, parent in hierarchy.value_at(child).names {
-      invariant every earlier in 0..child {
-        lists_parents(edges, hierarchy, earlier, hierarchy.value_at(earlier).names)
-      }
-
-      invariant lists_parents(edges, hierarchy, child, hierarchy.value_at(child).names[..done])
-
+    for parent in hierarchy.value_at(child).names {
       edges.push((child, hierarchy.position(parent) else panic("a parent is a theme")))
     }
   }
@@ -96,20 +90,11 @@ fn parents_first(hierarchy: Hierarchy) -> List<Name>? {
   inheritance = Graph.from_edges(hierarchy.size, edges) else panic("there are few themes")
   positions = inheritance.reverse_toposort() catch _ { return none }
   names: List<Name> = positions.map(position => hierarchy.key_at(position))
-  prove every i in 0..positions.size {
-    every parent in hierarchy.value_at(positions[i]).names {
-      hierarchy.position(parent) is some(at) and inheritance.has_edge(positions[i], u32.wrap(at))
-    }
-  }
 
   prove every i in 0..positions.size {
     every parent in hierarchy.value_at(positions[i]).names {
       hierarchy.position(parent) is some(at) and any j in 0..i { positions[j] == at }
     }
-  }
-
-  prove every at in 0..hierarchy.size {
-    any j in 0..positions.size { positions[j] == at }
   }
 
   prove every at in 0..hierarchy.size { names.has(hierarchy.key_at(at)) }
@@ -126,7 +111,6 @@ pub fn is_circular(hierarchy: Hierarchy) -> Bool {
   names = parents_first(hierarchy) else return true
   proof parents_first_is_acyclic(hierarchy, names)
   prove hierarchy.is_empty() or names.has(hierarchy.key_at(0))
-  prove names.is_empty() or hierarchy[names[0]].names.is_empty()
   false
 }
 
@@ -183,7 +167,6 @@ pub fn linearize(hierarchy: Hierarchy) -> Map<Name, Theme> {
   names = parents_first(hierarchy) else panic("no theme descends from itself")
   for done, name in names {
     invariant every each: Name { themes.has(each) == names[..done].has(each) }
-    invariant are_ordered(themes, hierarchy)
 
     prove every _, each in themes { has_no_repeats(each.order) }
     theme = inherit(name, hierarchy[name].names, themes)

@@ -61,15 +61,6 @@ pub proof fn stays_acyclic(before: Hierarchy, after: Hierarchy) {
     every line: Line {
       if line.leads(after, name, name) { line.leads(before, name, name) }
     }
-  } by {
-    prove has_parent(after, line.names[line.names.size - 2], name)
-    prove every i in 1..line.names.size {
-      after.get(line.names[i - 1]) == before.get(line.names[i - 1])
-    } by {
-      if i > 1 {
-        prove has_parent(after, line.names[i - 2], line.names[i - 1])
-      }
-    }
   }
 }
 
@@ -91,11 +82,6 @@ proof fn last_places_stay_children_first(hierarchy: Hierarchy, names: [Name]) {
 proof fn both_are_children_first(hierarchy: Hierarchy, earlier: [Name], later: [Name]) {
   require is_children_first(hierarchy, earlier) and is_children_first(hierarchy, later)
   claim is_children_first(hierarchy, earlier + later)
-}
-
-proof fn only_parents_matter(parents: [Name], first: Map<Name, Theme>, second: Map<Name, Theme>) {
-  require every parent in parents { first.get(parent) == second.get(parent) }
-  claim orders_of(parents, first) == orders_of(parents, second)
 }
 
 proof fn about_orders_of(parents: [Name], themes: Map<Name, Theme>, hierarchy: Hierarchy) {
@@ -133,8 +119,6 @@ proof fn one_more_is_ordered(
   last_places_stay_children_first(hierarchy, [name] + orders_of(parents, before))
   prove every each, _ in after {
     orders_of(hierarchy[each].names, after) == orders_of(hierarchy[each].names, before)
-  } by {
-    only_parents_matter(hierarchy[each].names, before, after)
   }
 }
 
@@ -157,9 +141,6 @@ pub proof fn only_child_extends_order(
   prove orders_of([parent], themes) == themes[parent].order
 
   no_repeats_keep_places(themes[parent].order)
-  if themes[parent].order.has(name) {
-    parent_comes_later(hierarchy, themes[parent].order, name, parent)
-  }
 }
 
 proof fn parent_comes_later(hierarchy: Hierarchy, order: [Name], child: Name, parent: Name) {
