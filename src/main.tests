@@ -89,15 +89,15 @@ const one_parent_answers: List<(Text, Text)> = [
   ("FORMER", "OK 1\nink text"),
 ]
 
-fn start_on_one_parent_data() {
+fn install_one_parent_data() {
   send_sigterm()
   for (name, contents) in one_parent_data { scenarios.write_file("data/{name}", contents) }
-  start([])
 }
 
 test "a data folder from when a theme had one parent opens with every answer unchanged" {
   with_server(() => {
-    start_on_one_parent_data()
+    install_one_parent_data()
+    start([])
     for (line, reply) in one_parent_answers { expect send("before", line) == reply }
 
     restart(each(Stop.all))
@@ -105,9 +105,25 @@ test "a data folder from when a theme had one parent opens with every answer unc
   })
 }
 
+// The store has to record the new types before it starts.
+test "that folder isn't opened on a full disk, and has lost nothing once there's room" {
+  with_server(() => {
+    install_one_parent_data()
+    set_disk_fault(:full)
+    since = checkpoint()
+    start([])
+    expect since.exit_codes() == [1]
+
+    set_disk_fault(:ok)
+    start([])
+    for (line, reply) in one_parent_answers { expect send("ann", line) == reply }
+  })
+}
+
 test "themes from that folder can be given several parents, which survive a restart" {
   with_server(() => {
-    start_on_one_parent_data()
+    install_one_parent_data()
+    start([])
     expect send("before", "PARENTS derby dark live") == "OK"
 
     restart(each(Stop.all))
