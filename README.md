@@ -4,7 +4,7 @@ A TCP server that keeps a site's named colors and sizes, resolves them through i
     stet build
     tmp/main --listen 127.0.0.1:7000 --data data
 
-The work is saved in the `--data` folder. There's no sign-in or encryption, so listen only where everyone who can connect may edit.
+The work is saved in the `--data` folder. One from before themes had several parents opens as it is, if the disk isn't full. But that older server can't read it afterward, so keep a copy if you may go back. There's no sign-in or encryption, so listen only where everyone who can connect may edit.
 
 ## An example
 Connect with any line-based TCP client. An editor sends the lines marked `>`:
@@ -39,6 +39,14 @@ Of all that, the preview is sent only this:
     PATCH 1
     gutter 15px
 
+A theme can combine others:
+
+    > SET sports gap 12px; SET dark gap 14px; THEME sports-dark sports dark
+    OK
+    > CLASHES sports-dark
+    OK 1
+    gap sports dark
+
 ## The protocol
 A request is one line, ending in LF or CR LF, and blank lines are ignored. The reply is `OK`, or `OK n` and n more lines, or `ERR reason detail`.
 
@@ -55,7 +63,7 @@ A **name** is a letter from a to z, and then any of a to z, digits, `-`, `_` and
 | `scale(size, 1.5)` | The size times a factor, in the same unit. The factor has the same limits as a size |
 
 ### Edits
-Join steps with `;` to make one edit. It's accepted or refused whole, and only its outcome has to be readable and free of cycles. `OK` means that it's on disk.
+Join steps with `;` to make one edit. It's accepted or refused whole, and only its outcome has to be readable and free of circular references. But no step may make a theme descend from itself. `OK` means that it's on disk.
 
 | Step | What it does |
 |-|-|
@@ -65,16 +73,24 @@ Join steps with `;` to make one edit. It's accepted or refused whole, and only i
 | `RENAME name new-name` | Renames a value. The old name goes on working, as a former name |
 | `FORGET name` | Frees a former name |
 | `REMOVE name` | Removes a value that no definition or pair uses |
-| `THEME name parent` | Adds a theme |
+| `THEME name parent…` | Adds a theme, with one to eight different parents |
+| `PARENTS theme parent…` | Replaces a theme's parents. It keeps its overrides, children, previews and place among the themes |
 | `REMOVE-THEME name` | Removes a theme that has no children, with its overrides |
 | `PAIR text background [ratio]` | Requires this WCAG 2 contrast ratio in every theme. It's from 3 to 21, and 4.5 by default |
 | `UNPAIR text background` | Drops that requirement |
+
+### Which definition wins
+A theme's **order** is the theme itself, then its first parent's order, then its second's, and so on. A theme that appears more than once keeps only its last place. A value's definition comes from the first theme in the order that defines it. So an earlier parent usually wins, but never over its own descendant, and `base` is always last. Names in the definition are resolved in the theme being viewed.
+
+A combined theme is checked like any other, so an edit to one of its parents can be refused for its sake.
 
 ### Listings
 | Request | Each line |
 |-|-|
 | `SHOW theme` | A name, its result, the theme that its definition comes from, and that definition |
-| `THEMES` | A theme, and its parent if it has one |
+| `ORDER theme` | A theme in its order |
+| `CLASHES theme` | A value, the theme whose override wins, and each other theme in the order that overrides it and that the winner doesn't descend from. A clash isn't an error, and the theme's own override settles it |
+| `THEMES` | A theme, and its parents as they were written |
 | `PAIRS` | Text, background and ratio |
 | `FORMER` | A former name, and the value's name now |
 
@@ -84,24 +100,26 @@ Join steps with `;` to make one edit. It's accepted or refused whole, and only i
 ### Refusals
 | Reason | Why |
 |-|-|
-| `cycle`, `contrast`, `range` | There would be a circular reference, an unreadable pair, or a scale that comes to more than ±1,000,000. The detail begins with the theme |
+| `cycle`, `contrast`, `range` | There would be a circular reference, an unreadable pair, or a scale that comes to more than ±1,000,000. The detail begins with the theme. `cycle` is also for a `PARENTS` that would make its theme descend from itself |
 | `kind` | A color is where a size belongs, or the reverse |
 | `syntax`, `missing`, `exists`, `used` | The line is malformed, or what it names doesn't exist, already exists or is still needed |
 | `full` | It's over a quota |
 | `unsaved`, `unsure` | The server couldn't save it. After `unsure`, or no reply, look before you send it again. An edit that got no reply may still be saving, and so not show until a later edit is confirmed |
 | `unknown`, `long`, `busy` | It isn't a command, the line is over 512 KB, or the server has no room. The connection is then closed |
 
-The quotas are 5,000 values, 100 themes, 20,000 overrides and 5,000 pairs, 64 bytes in a name, 16 former names for a value, 16 blends and scales in an expression, 1,000 steps in an edit and 5,000 names in a watch.
+The quotas are 5,000 values, 100 themes, 8 parents for a theme, 20,000 overrides and 5,000 pairs, 64 bytes in a name, 16 former names for a value, 16 blends and scales in an expression, 1,000 steps in an edit and 5,000 names in a watch.
 
-Each edit resolves every theme again, and other clients wait for that. It took 2 ms with 500 values in 10 themes, and 100 ms once 500 previews each watched 200 of them. With every quota full, it took 0.6 to 2.5 s before any previews, depending on the machine and on how long the themes' names were.
+Each edit resolves every theme again, and other clients wait for that. It took 2 ms with 500 values in 10 themes, and 100 ms once 500 previews each watched 200 of them. With every quota full, it took 0.6 to 2.5 s before any previews, depending on the machine and on how long the themes' names were. Giving each of 100 themes eight parents adds up to 10 ms.
 
 The server takes one connection for each 2 MB of memory, which is the machine's unless `STET_MEMORY` says otherwise. Give it 1 GB if every quota may be full. With less, a full house of the largest previews can leave no room for an edit, whose connection is then reset.
 
 ## What's proved
-The proofs say what's true if an edit is accepted, and not that it will be. They assume that the store works, and that the data folder was only ever written by this server.
+The proofs say what's true if an edit is accepted, and not that it will be. They assume that the store works, and that the data folder was only ever written by this server, or was converted correctly from the one before.
 - An accepted edit does just what its steps say, in order, and no step is skipped for naming something that isn't there. Every name, definition, theme and pair that they don't name is left as it was. So a pair keeps its ratio until it's declared again or unpaired.
-- A name works just if it's one value's current or former name, and no two values share one. Every pair is of two colors that exist, every theme descends from `base`, and no override outlives its theme.
-- Each value in each theme is what its definition there comes to. That's the theme's own definition if it has one, and otherwise its parent's.
+- A name works just if it's one value's current or former name, and no two values share one. Every pair is of two colors that exist, and no override outlives its theme.
+- No theme descends from itself, even between two steps, and every other theme descends from `base`.
+- Each value in each theme is what its definition there comes to. That's the definition of the first theme in its order that has one, and the order is as described above, for the parents that the themes have now. So a theme with one parent uses its own definition if it has one, and otherwise its parent's.
+- A theme never takes a definition from an ancestor when it, or another of its ancestors that descends from that one, overrides the value.
 - No theme has a circular reference, and every declared pair meets its ratio in every theme.
 - An accepted edit that only renames leaves every existing name with the same result in every theme.
 - A patch has exactly the names that the preview uses and whose results differ from what it was last given. Applying it gives what a fresh preview gets.
@@ -110,9 +128,10 @@ The proofs say what's true if an edit is accepted, and not that it will be. They
 The rules about names, values, cycles and contrast are required of every change that the server can save, including any that's added later.
 
 ## What's only tested
-- That a good edit is accepted, that a refusal gives the right reason and the first theme that has a problem, and that the listings are right. Random edits with every kind of step are compared with a plain model, along with the patches that they cause, both in memory and through the real server with restarts.
+- That a good edit is accepted, that a refusal gives the right reason and the first theme that has a problem, and that the listings are right, including which overrides clash. Random edits with every kind of step are compared with a plain model, along with the patches that they cause, both in memory and through the real server with restarts.
 - The arithmetic: that the contrast ratio is WCAG's, a scale's result, and a blend's exact value. The proofs use the same functions as the code for these.
 - All that happens on a connection: reading a request, handing it to the proved code, and sending the reply or a patch without delay.
 - That a refused edit changes nothing, that a confirmed one survives crashes and power failures, and that one answered `unsaved` never turns up. These run the real server on a simulated disk and network.
+- That a data folder from before themes had several parents is converted correctly. test/one-parent-data/ is one that the older server wrote.
 - That editors and previews can act at once, and that connections are closed at their time limits and no sooner.
 - The quotas, and that a server with little memory makes listings wait and turns extra connections away. test/run.stet runs the built server on the largest site.
