@@ -467,6 +467,90 @@ test "a preview that opens while two people edit ends up matching a fresh one" {
   })
 }
 
+// ## Patterns
+
+test "a pattern stands for the names that begin with it, current and former, sorted by bytes" {
+  with_site(() => {
+    expect send("ann", "SIZE g_ 1px; SIZE g9 2px; SIZE g.x 3px; SIZE g-x 4px; RENAME g9 h") == "OK"
+    expect send("bo", "WATCH dark g*") == "OK 5\ng-x 4px\ng.x 3px\ng9 2px\ng_ 1px\ngap 8px"
+    expect send("bo", "WATCH dark g*") == send("cy", "WATCH dark g-x g.x g9 g_ gap")
+    expect send("bo", "WATCH dark gap* gaps* a*") == "OK 1\ngap 8px"
+    expect send("bo", "WATCH dark z*") == "OK 0"
+  })
+}
+
+test "a name that's covered twice has one line, at its first place" {
+  with_site(() => {
+    expect send("bo", "WATCH dark paper m* nope * ink m*")
+      == "OK 5\npaper #000000\nmuted #999999\nnope unset\ngap 8px\nink #ffffff"
+  })
+}
+
+test "a pattern can have all 64 bytes of a name before its star, and no more" {
+  with_site(() => {
+    name = "a".repeat(64)
+    expect send("ann", "SIZE {name} 1px") == "OK"
+    expect send("bo", "WATCH dark {name}*") == "OK 1\n{name} 1px"
+    expect send("bo", "WATCH dark {name}a*") == "ERR syntax expected a name or nothing before *"
+  })
+}
+
+test "a star anywhere else is refused, and the last watch goes on" {
+  with_site(() => {
+    expect send("bo", "WATCH dark g*") == "OK 1\ngap 8px"
+    for word in ["**", "g**", "*g", "g*p", "g*p*", "9*", ".*", "G*", "é*", "g*;"] {
+      expect send("bo", "WATCH dark ink {word}").starts_with("ERR syntax ")
+    }
+
+    for line in [
+      "WATCH *",
+      "WATCH * ink",
+      "SHOW d*",
+      "ORDER *",
+      "CLASHES *",
+      "THEMES *",
+      "SIZE a* 1px",
+      "SIZE a g*",
+      "SIZE a scale(g*, 2)",
+      "SIZE a scale(gap, 2*)",
+      "SET * gap 1px",
+      "SET dark g* 1px",
+      "INHERIT dark *",
+      "RENAME g* a",
+      "RENAME gap a*",
+      "FORGET *",
+      "REMOVE *",
+      "THEME a *",
+      "PARENTS dark s*",
+      "REMOVE-THEME s*",
+      "PAIR i* paper",
+      "PAIR ink paper 7*",
+      "UNPAIR ink *",
+    ] {
+      expect send("bo", line).starts_with("ERR syntax ")
+    }
+
+    expect send("bo", "SET base gap 9px") == "OK\nPATCH 1\ngap 9px"
+    expect send("bo", each("WATCH* dark ink", "*1")) == "ERR unknown that isn't a command"
+  })
+}
+
+const too_many = "ERR full a preview can use 5000 names"
+
+// Asks for this many names that no value has.
+fn unset_names(count: Size) -> Text { List.filled_by(count, i => "n{i}").join(" ") }
+
+test "a watch can have 5,000 words that come to 5,000 different names, and no more" {
+  with_site(() => {
+    expect send("bo", "WATCH dark{" g*".repeat(5_000)}") == "OK 1\ngap 8px"
+    expect send("bo", "WATCH dark{" z*".repeat(5_001)}") == too_many
+    expect send("bo", "WATCH dark * {unset_names(4_997)}") == too_many
+    expect send("bo", "WATCH nope * {unset_names(4_997)}") == "ERR missing no theme is called nope"
+    expect send("bo", "SET base gap 9px; SET dark ink #eee") == "OK\nPATCH 1\ngap 9px"
+    expect send("bo", "WATCH dark * gap i* {unset_names(4_996)}").starts_with("OK 5000\n")
+  })
+}
+
 // ## Combining themes
 
 fn every_listing(connection: Str) -> List<Text> {

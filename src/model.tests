@@ -4,6 +4,7 @@ import sim
 import ./helpers { send, state_after }
 import ./name { Name }
 import ./preview { Preview }
+import ./protocol { Word }
 import ./state { State }
 
 type Kind = color | size
@@ -439,7 +440,7 @@ type Client { preview: Preview, used: List<Text>, lines: List<Text> }
 
 fn connect(state: State, model: Model, theme: Text) -> Client {
   used = names.filter(_ => Sim.below(4) > 0)
-  fresh = preview.open(state, Name(theme), used.map(name => Name(name)))
+  fresh = preview.open(state, Name(theme), used.map(name => Word.name(Name(name))))
   expect preview.lines(fresh.shown) == model.view(theme, used)
   Client { preview: fresh, used, lines: model.view(theme, used) }
 }

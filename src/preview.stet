@@ -1,6 +1,8 @@
 // What one preview has been sent, and what it has to be sent next. A patch is the difference from
 // the current state, and not a replay of edits, so a slow preview skips ahead and needs no queue.
 import ./name { Name }
+import ./palette { Palette }
+import ./protocol { Word }
 import ./state { State }
 import ./value { Value }
 
@@ -24,18 +26,45 @@ pub spec fn Preview.needs(self, patch: View, state: State) -> Bool {
   }
 }
 
-// Fails if there's no such theme, as do the methods.
-pub fn open(state: State, theme: Name, names: [Name]) -> Preview {
-  claim succeeds == state.has_palette(theme)
+// A plain name always has a line in a fresh preview. One that a pattern covers has to exist.
+pub spec fn is_listed(name: Name, words: [Word], state: State) -> Bool {
+  words.has(:name(name))
+    or (state.sheet.ids.row(name) is not none and words.any(word => word.covers(name)))
+}
+
+// Fails if there's no such theme, as do the methods, or if the words come to too many names.
+pub fn open(state: State, theme: Name, words: [Word]) -> Preview {
+  claim if succeeds { state.has_palette(theme) }
+  claim if state.has_palette(theme) and words.all(word => word is :name(_)) { succeeds }
   claim if succeeds { result.theme == theme and result.is_current(state) }
   claim if succeeds {
-    every name: Name { result.shown.has(name) == names.has(name) }
+    every name: Name { result.shown.has(name) == is_listed(name, words, state) }
   }
 
   palette = state.palette(theme)
-  var shown = View()
-  for name in names { shown[name] = state.look_up(palette, name) }
+  if words.all(word => word is :name(_)) {
+    return Preview { theme, shown: view(state, palette, words) }
+  }
+
+  distinct = Set.of(words).keys()  // A repeated pattern would look through its names again.
+  shown = view(state, palette, distinct)
+  if shown.size > protocol.max_watched { fail protocol.too_many_watched() }
   Preview { theme, shown }
+}
+
+// A name that's covered twice keeps its first place.
+fn view(state: State, palette: Palette, words: [Word]) -> View {
+  var shown = View()
+  for word in words {
+    match word {
+      :name(name) => shown[name] = state.look_up(palette, name)
+      :pattern(prefix) => for name in state.sheet.names_beginning(prefix) {
+        shown[name] = state.look_up(palette, name)
+      }
+    }
+  }
+
+  shown
 }
 
 // Returns the values that have changed since they were last sent.
@@ -90,7 +119,11 @@ pub fn lines(view: View) -> List<Text> {
 // **Patches.** A client that applies a patch to what it was showing has what a fresh preview has.
 pub proof fn patched_matches_fresh(preview: Preview, state: State, name: Name) {
   claim if preview.patch(state) returns patch
-      and open(state, preview.theme, preview.shown.keys()) returns fresh {
+      and open(
+        state,
+        preview.theme,
+        preview.shown.keys().map(each => Word.name(each)),
+      ) returns fresh {
     fresh.shown.get(name) == if patch.has(name) { patch.get(name) } else { preview.shown.get(name) }
   }
 }

@@ -1,18 +1,28 @@
 // Parses a line into a request, and frames a reply. README.md lists the commands.
 import ./contrast
 import ./expression { Expression }
-import ./name { Name }
+import ./name { Name, Prefix }
 import ./refusal { Refusal }
 import ./value { Kind }
 
 const max_steps = 1_000
-const max_watched = 5_000
+pub const max_watched = 5_000
 const max_parents = 8
 
 pub type ParentNames = List<Name> where 1 <= it.size <= max_parents
 
 // The steps of a change are accepted or refused together.
-pub type Request = change(List<Step>) | query(Query) | watch(theme: Name, names: List<Name>)
+pub type Request = change(List<Step>) | query(Query) | watch(theme: Name, words: List<Word>)
+
+// What a preview asks for. A pattern stands for every name that begins with its prefix.
+pub type Word = name(Name) | pattern(Prefix)
+
+pub spec fn Word.covers(self, name: Name) -> Bool {
+  match self {
+    :name(own) => name == own
+    :pattern(prefix) => name.starts_with(prefix)
+  }
+}
 
 pub type Query =
   | show(theme: Name)
@@ -65,9 +75,16 @@ pub fn parse(line: Str) -> Request {
   }
 }
 
-fn parse_watched(words: [Str]) -> List<Name> {
-  if words.size > max_watched { fail Refusal(:full, "a preview can use {max_watched} names") }
-  words.map(parse_name)
+fn parse_watched(words: [Str]) -> List<Word> {
+  if words.size > max_watched { fail too_many_watched() }
+  words.map(parse_word)
+}
+
+pub fn too_many_watched() -> Refusal { Refusal(:full, "a preview can use {max_watched} names") }
+
+fn parse_word(word: Str) -> Word {
+  prefix = word.strip_suffix("*") else return :name(parse_name(word))
+  :pattern(Prefix.of(prefix) else fail Refusal(:syntax, "expected a name or nothing before *"))
 }
 
 fn parse_steps(line: Str) -> List<Step> {

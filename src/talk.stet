@@ -86,8 +86,8 @@ fn respond(edit connection: listener.Connection, line: Str, edit watching: Previ
       connection.reserve_memory(memory)  // A listing can take far more than a connection's share.
       queries.run(database.state(), query)
     }
-    :watch(theme, names) => {
-      fresh = preview.open(database.state(), theme, names)
+    :watch(theme, words) => {
+      fresh = preview.open(database.state(), theme, words)
       watching = fresh
       protocol.listing("OK", preview.lines(fresh.shown))
     }
