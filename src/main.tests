@@ -535,6 +535,52 @@ test "a star anywhere else is refused, and the last watch goes on" {
   })
 }
 
+test "a pattern follows names that are added, renamed, forgotten and removed" {
+  with_site(() => {
+    expect send("bo", "WATCH dark btn.*") == "OK 0"
+    for (line, news) in [
+      ("COLOR btn.bg ink; SIZE btn 1px; SIZE btn-x 1px", "PATCH 1\nbtn.bg #ffffff"),
+      ("RENAME gap btn.pad", "PATCH 1\nbtn.pad 8px"),
+      ("RENAME btn.pad pad", ""),
+      ("SET base pad 9px", "PATCH 1\nbtn.pad 9px"),
+      ("FORGET btn.pad", "PATCH 1\nbtn.pad unset"),
+      ("SET base pad 7px; SIZE btn.tmp 1px; REMOVE btn.tmp", ""),
+      ("REMOVE btn.bg", "PATCH 1\nbtn.bg unset"),
+      ("SIZE btn.bg pad", "PATCH 1\nbtn.bg 7px"),
+      ("REMOVE-THEME dark", "GONE dark"),
+    ] {
+      expect send("ann", line) == "OK"
+      expect receive("bo") == news
+    }
+  })
+}
+
+test "a patch is in the order of the words, even for names that come and go" {
+  with_site(() => {
+    expect send("ann", "SIZE s2 gap; SIZE s4 gap") == "OK"
+    expect send("bo", "WATCH dark z s* gap") == "OK 4\nz unset\ns2 8px\ns4 8px\ngap 8px"
+    expect send("bo", "SIZE s3 gap; SIZE s1 gap; REMOVE s2; SIZE z gap; SET base gap 1px")
+      == "OK\nPATCH 6\nz 1px\ns1 1px\ns2 unset\ns3 1px\ns4 1px\ngap 1px"
+    expect send("bo", "SET base gap 2px") == "OK\nPATCH 5\nz 2px\ns1 2px\ns3 2px\ns4 2px\ngap 2px"
+  })
+}
+
+test "a pattern that opens while two people add and remove names ends up matching a fresh one" {
+  with_site(() => {
+    requests = [
+      ("sports", "WATCH sports m* s*"),
+      ("ann", "SIZE s1 gap\nREMOVE muted\nSET base gap 1px"),
+      ("bo", "SIZE s2 2px\nRENAME s2 s3\nFORGET s2"),
+    ]
+    replies = simulate(only: [], () => tasks.map(requests, ((who, lines)) => send(who, lines)))
+
+    fresh = send("fresh", requests[0].1)
+    expect fresh == "OK 2\ns1 1px\ns3 2px"
+    shown = patched("{replies[0]}\n{receive("sports")}")
+    expect shown.filter((_, value) => value != "unset") == patched(fresh)
+  })
+}
+
 const too_many = "ERR full a preview can use 5000 names"
 
 // Asks for this many names that no value has.
@@ -548,6 +594,18 @@ test "a watch can have 5,000 words that come to 5,000 different names, and no mo
     expect send("bo", "WATCH nope * {unset_names(4_997)}") == "ERR missing no theme is called nope"
     expect send("bo", "SET base gap 9px; SET dark ink #eee") == "OK\nPATCH 1\ngap 9px"
     expect send("bo", "WATCH dark * gap i* {unset_names(4_996)}").starts_with("OK 5000\n")
+  })
+}
+
+test "a watch that grows past 5,000 names is still patched, though a new one is full" {
+  with_site(() => {
+    watch = "WATCH dark * {unset_names(4_996)}"
+    expect send("bo", watch).starts_with("OK 5000\n")
+    expect send("ann", "RENAME gap space") == "OK"
+    expect receive("bo") == "PATCH 1\nspace 8px"
+    expect send("bo", watch) == too_many
+    expect send("ann", "SET base gap 9px") == "OK"
+    expect receive("bo") == "PATCH 2\ngap 9px\nspace 9px"
   })
 }
 

@@ -9,16 +9,36 @@ import ./value { Value }
 // Some names with their values. A name that no token has is none, and may get a value later.
 pub type View = Map<Name, Value?>
 
-pub type Preview { pub readonly theme: Name, pub readonly shown: View }
+pub type Preview {
+  pub readonly theme: Name,
+  pub readonly shown: View,
 
-pub spec fn Preview.is_current(self, state: State) -> Bool {
-  every name, value in @shown { value == state.resolved(@theme, name) }
+  // The WATCH's words, if any is a pattern. Otherwise there are none, since `shown` has them all.
+  words: List<Word>,
+}
+  claim @words.is_empty() or every name, _ in @shown { @words.any(word => word.covers(name)) }
+
+pub spec fn Preview.covers(self, name: Name) -> Bool {
+  if @words.is_empty() { @shown.has(name) } else { @words.any(word => word.covers(name)) }
 }
 
-// The patch has each name that this preview uses and whose value has changed, and nothing else.
+pub spec fn Preview.follows(self, words: [Word]) -> Bool {
+  every name: Name { @covers(name) == words.any(word => word.covers(name)) }
+}
+
+// To a client, a name that has no line is the same as one that's unset.
+pub fn Preview.showing(self, name: Name) -> Value? { @shown.get(name) else none }
+
+pub spec fn Preview.is_current(self, state: State) -> Bool {
+  every name: Name {
+    if @covers(name) { @showing(name) == state.resolved(@theme, name) }
+  }
+}
+
+// The patch has each name that this preview covers and whose value has changed, and nothing else.
 pub spec fn Preview.needs(self, patch: View, state: State) -> Bool {
   every name: Name {
-    if @shown.get(name) is some(shown) and shown != state.resolved(@theme, name) {
+    if @covers(name) and @showing(name) != state.resolved(@theme, name) {
       patch.get(name) == some(state.resolved(@theme, name))
     } else {
       not patch.has(name)
@@ -36,20 +56,23 @@ pub spec fn is_listed(name: Name, words: [Word], state: State) -> Bool {
 pub fn open(state: State, theme: Name, words: [Word]) -> Preview {
   claim if succeeds { state.has_palette(theme) }
   claim if state.has_palette(theme) and words.all(word => word is :name(_)) { succeeds }
-  claim if succeeds { result.theme == theme and result.is_current(state) }
+  claim if succeeds {
+    result.theme == theme and result.follows(words) and result.is_current(state)
+  }
+
   claim if succeeds {
     every name: Name { result.shown.has(name) == is_listed(name, words, state) }
   }
 
   palette = state.palette(theme)
   if words.all(word => word is :name(_)) {
-    return Preview { theme, shown: view(state, palette, words) }
+    return Preview { theme, shown: view(state, palette, words), words: [] }
   }
 
   distinct = Set.of(words).keys()  // A repeated pattern would look through its names again.
   shown = view(state, palette, distinct)
   if shown.size > protocol.max_watched { fail protocol.too_many_watched() }
-  Preview { theme, shown }
+  Preview { theme, shown, words: distinct }
 }
 
 // A name that's covered twice keeps its first place.
@@ -67,7 +90,7 @@ fn view(state: State, palette: Palette, words: [Word]) -> View {
   shown
 }
 
-// Returns the values that have changed since they were last sent.
+// Returns the values that have changed since they were last sent, and then those of any new names.
 fn Preview.patch(self, state: State) -> View {
   claim succeeds == state.has_palette(@theme)
   claim if succeeds { @needs(result, state) }
@@ -79,6 +102,15 @@ fn Preview.patch(self, state: State) -> View {
     if current != shown { patch[name] = current }
   }
 
+  for word in @words {
+    :pattern(prefix) = word else continue
+    for name in state.sheet.names_beginning(prefix) {
+      if not @shown.has(name) and state.look_up(palette, name) is some(value) {
+        patch[name] = value
+      }
+    }
+  }
+
   patch
 }
 
@@ -86,9 +118,16 @@ fn Preview.patch(self, state: State) -> View {
 pub fn Preview.catch_up(edit self, state: State) -> View {
   claim succeeds == state.has_palette(@theme)
   claim if succeeds { (old self).needs(result, state) and @is_current(state) }
-  claim @theme == old @theme and every name: Name { @shown.has(name) == (old @shown).has(name) }
+  claim @theme == old @theme and every name: Name { @covers(name) == (old self).covers(name) }
 
   patch = @patch(state)
+
+  // When names come or go, start afresh. That keeps them in order, and forgets those that are gone.
+  if not @words.is_empty() and patch.any((name, value) => value is none or @showing(name) is none) {
+    @shown = view(state, state.palette(@theme), @words)
+    return in_order(patch, @words)
+  }
+
   for name, value in patch {
     invariant every each: Name {
       @shown.get(each)
@@ -105,6 +144,17 @@ pub fn Preview.catch_up(edit self, state: State) -> View {
   patch
 }
 
+// Sorts by the first word that covers each name, and then by its bytes.
+fn in_order(patch: View, words: [Word]) -> View {
+  claim result == patch
+
+  places = patch.map((name, _) => {
+    (words.find_where(word => word.covers(name)) else panic("a patch's names are covered"), name)
+  })
+
+  Map.of(places.sorted(), ((_, name)) => (name, patch[name]))
+}
+
 pub fn Preview.has_news(self, state: State) -> Bool {
   claim result == not (state.has_palette(@theme) and @is_current(state))
 
@@ -117,13 +167,10 @@ pub fn lines(view: View) -> List<Text> {
 }
 
 // **Patches.** A client that applies a patch to what it was showing has what a fresh preview has.
-pub proof fn patched_matches_fresh(preview: Preview, state: State, name: Name) {
-  claim if preview.patch(state) returns patch
-      and open(
-        state,
-        preview.theme,
-        preview.shown.keys().map(each => Word.name(each)),
-      ) returns fresh {
-    fresh.shown.get(name) == if patch.has(name) { patch.get(name) } else { preview.shown.get(name) }
+pub proof fn patched_matches_fresh(preview: Preview, words: [Word], state: State, name: Name) {
+  require preview.follows(words)
+
+  claim if preview.patch(state) returns patch and open(state, preview.theme, words) returns fresh {
+    fresh.showing(name) == (patch.get(name) else preview.showing(name))
   }
 }

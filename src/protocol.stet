@@ -17,7 +17,7 @@ pub type Request = change(List<Step>) | query(Query) | watch(theme: Name, words:
 // What a preview asks for. A pattern stands for every name that begins with its prefix.
 pub type Word = name(Name) | pattern(Prefix)
 
-pub spec fn Word.covers(self, name: Name) -> Bool {
+pub fn Word.covers(self, name: Name) -> Bool {
   match self {
     :name(own) => name == own
     :pattern(prefix) => name.starts_with(prefix)
