@@ -70,13 +70,11 @@ pub fn open(state: State, theme: Name, words: [Word]) -> Preview {
   }
 
   distinct = Set.of(words).keys()  // A repeated pattern would look through its names again.
-  shown = view(state, palette, distinct)
-  if shown.size > protocol.max_watched { fail protocol.too_many_watched() }
-  Preview { theme, shown, words: distinct }
+  Preview { theme, shown: view(state, palette, distinct, protocol.max_watched), words: distinct }
 }
 
 // A name that's covered twice keeps its first place.
-fn view(state: State, palette: Palette, words: [Word]) -> View {
+fn view(state: State, palette: Palette, words: [Word], max_names: Size? = none) -> View {
   var shown = View()
   for word in words {
     match word {
@@ -85,6 +83,8 @@ fn view(state: State, palette: Palette, words: [Word]) -> View {
         shown[name] = state.look_up(palette, name)
       }
     }
+
+    if max_names is some(limit) and shown.size > limit { fail protocol.too_many_watched() }
   }
 
   shown
@@ -123,6 +123,7 @@ pub fn Preview.catch_up(edit self, state: State) -> View {
   patch = @patch(state)
 
   // When names come or go, start afresh. That keeps them in order, and forgets those that are gone.
+  // The quota on names is only for a new watch, so an edit can't end this one by adding some.
   if not @words.is_empty() and patch.any((name, value) => value is none or @showing(name) is none) {
     @shown = view(state, state.palette(@theme), @words)
     return in_order(patch, @words)

@@ -6,33 +6,11 @@ import net
 import settings
 import tasks
 import server/listener { Connection }
+import ./client { ask, expect_line, read_line, with_server }
 
 const token_count = 5_000
 const preview_count = 100
 const steps_per_line = 250  // This many of the longest steps fit in a line.
-
-fn with_server<E>(port: net.Port, variables: List<exec.EnvVar>, scenario: fn() fails E) {
-  program = Env.get("PROGRAM") else panic("PROGRAM isn't set")
-  command = exec.any_program(program, ["--listen", "127.0.0.1:{port}"])
-  start = exec.Start { output: :pipe, error: :inherit, settings: variables }
-  :started(server) = exec.start(command, start) else panic("the server didn't start")
-  if Exec.stream(server, :output)?.next() is none { panic("the server didn't start") }
-
-  scenario()
-  if exec.stop(server, :term, 20s) is not :exited(0) { panic("the server didn't stop cleanly") }
-}
-
-fn read_line(edit client: Connection) -> Text { client.read_line(1 << 20).utf8_lossy() }
-
-fn expect_line(edit client: Connection, expected: Str) {
-  line = read_line(edit client)
-  if line != expected { panic("expected {expected}, but got {line}") }
-}
-
-fn ask(edit client: Connection, request: Str, expected: Str) {
-  client.send("{request}\n")
-  expect_line(edit client, expected)
-}
 
 fn apply(edit editor: Connection, steps: [Text]) {
   for batch in steps.chunks(steps_per_line) { ask(edit editor, batch.join(";"), "OK") }
@@ -152,6 +130,40 @@ fn combine_themes(port: net.Port) {
   for line in clashes.sorted() { expect_line(edit editor, line) }
 }
 
+// ## Patterns
+
+fn sorted_chain() -> List<Text> { List.filled_by(token_count - 1, name).sorted() }
+
+// The first preview has as many of the longest patterns as it may, the second repeats the
+// widest, and the third has one of each length.
+fn watch_by_patterns(port: net.Port) {
+  var sockets = List<net.Conn>()
+  for _ in 0..4 { sockets.push(net.connect("127.0.0.1", port)) }
+  var clients = sockets.map(socket => listener.wrap_outgoing(socket.id(), 60s))
+  names = sorted_chain() + ["paper"]
+  requests = [
+    names.map(each => "{each}*").join(" "),
+    List.filled(5_000, "*").join(" "),
+    List.filled_by(65, i => "{name(0)[..64 - i]}*").join(" "),
+  ]
+
+  for i, words in requests {
+    ask(edit clients[i], "WATCH t99 {words}", "OK {token_count}")
+    for each in names {
+      expect_line(edit clients[i], "{each} {if each == "paper" { "#fefefe" } else { "#111111" }}")
+    }
+  }
+
+  // One edit changes nearly every value, and takes a name away.
+  ask(edit clients[3], "SET base {name(0)} #222222; RENAME paper page; FORGET paper", "OK")
+  for i, _ in requests {
+    expect_line(edit clients[i], "PATCH {if i == 0 { token_count } else { token_count + 1 }}")
+    for each in sorted_chain() { expect_line(edit clients[i], "{each} #222222") }
+    if i > 0 { expect_line(edit clients[i], "page #fefefe") }
+    expect_line(edit clients[i], "paper unset")
+  }
+}
+
 // ## Little memory
 
 const reader_count = 30  // Their listings of the largest site come to 200 MB.
@@ -211,4 +223,5 @@ fn main() {
   with_server(port, [little_memory], () => edit_among_listings(port))
   with_server(port, [little_memory], () => fill_with_previews(port))
   with_server(port, [little_memory], () => combine_themes(port))
+  with_server(port, [little_memory], () => watch_by_patterns(port))
 }
