@@ -833,14 +833,14 @@ test "a preview that reads nothing for a minute is closed, and no sooner" {
 
 // ## Against the model
 
-// A preview's connection, and the lines that the model says it's showing.
-type Watcher { connection: Text, theme: Text, lines: List<Text> }
+// A preview's connection, and the model as it was when that was last up to date.
+type Watcher { connection: Text, theme: Text, words: List<Text>, seen: Model }
 
 fn watch_some_theme(connection: Str, expected: Model) -> Watcher {
   theme = sim.one_of(expected.themes())
-  lines = expected.view(theme, model.names)
-  expect send(connection, "WATCH {theme} {model.names.join(" ")}") == listing(lines)
-  Watcher { connection, theme, lines }
+  words = sim.one_of([model.names, model.random_words(), model.random_words()])
+  expect send(connection, "WATCH {theme} {words.join(" ")}") == listing(expected.view(theme, words))
+  Watcher { connection, theme, words, seen: expected }
 }
 
 // Checks that it was sent just what the last edit changed. Returns false once its theme is gone.
@@ -851,10 +851,9 @@ fn Watcher.check_news(edit self, expected: Model) -> Bool {
     return false
   }
 
-  fresh = expected.view(@theme, model.names)
-  changed = fresh.filter(line => not @lines.has(line))
+  changed = expected.patch(@seen, @theme, @words)
   expect news == if changed.is_empty() { "" } else { listing(changed, "PATCH") }
-  @lines = fresh
+  @seen = expected
   true
 }
 

@@ -2,9 +2,8 @@
 // model shares no code with it: it goes by names, resolves by recursion and uses floats.
 import sim
 import ./helpers { send, state_after }
-import ./name { Name }
 import ./preview { Preview }
-import ./protocol { Word }
+import ./protocol
 import ./state { State }
 
 type Kind = color | size
@@ -282,12 +281,34 @@ fn Model.judge(edit self, actions: [Action], reply: Str) {
   self = draft
 }
 
+// Puts some of the known names in each pattern's place, and drops the repeats.
+fn written_out(words: [Text], known: [Text]) -> List<Text> {
+  var written = List<Text>()
+  for word in words {
+    (start, star) = word.cut('*')
+    covered = if star is none { [word] } else { known.filter(name => name.starts_with(start)) }
+    for name in covered.sorted() { written.push_unique(name) }
+  }
+
+  written
+}
+
+fn Model.line(self, theme: Text, name: Text) -> Text {
+  key = @keys.get(name) else return "{name} unset"
+  "{name} {@outcome(theme, key).text()}"
+}
+
 // The lines that a fresh preview gets.
-pub fn Model.view(self, theme: Text, used: [Text]) -> List<Text> {
-  used.map(name => {
-    key = @keys.get(name) else return "{name} unset"
-    "{name} {@outcome(theme, key).text()}"
-  })
+pub fn Model.view(self, theme: Text, words: [Text]) -> List<Text> {
+  written_out(words, @keys.keys()).map(name => @line(theme, name))
+}
+
+// The patch for a preview that was last up to date with `before`. It's what it would get if it had
+// written out every name that there could be.
+pub fn Model.patch(self, before: Model, theme: Text, words: [Text]) -> List<Text> {
+  written_out(words, names)
+    .filter(name => @line(theme, name) != before.line(theme, name))
+    .map(name => @line(theme, name))
 }
 
 fn Model.descends_from(self, theme: Text, ancestor: Text) -> Bool {
@@ -336,8 +357,9 @@ pub fn Model.check_listings(self, ask: fn(Str) -> Text) {
 
 // ## Random edits
 
-// With so few of each, edits often collide.
-pub const names: List<Text> = ["a", "b", "c", "d", "e", "f", "g", "h"]
+// With so few of each, edits often collide. Some names begin with others.
+pub const names: List<Text> = ["a", "b", "c", "d", "e", "a.b", "a-b", "da"]
+const patterns: List<Text> = ["*", "a*", "a.*", "a-b*", "b*", "d*", "da*", "z*"]
 const themes: List<Text> = ["base", "sports", "opinion", "dark", "live"]
 
 // On white, 118 just meets a ratio of 4.5, and 119 just misses it.
@@ -435,22 +457,35 @@ pub fn Model.try_edit(edit self, ask: fn(Str) -> Text, is_inheritance: Bool = fa
 
 // ## The comparison
 
-// A preview, and what the model says that its client has.
-type Client { preview: Preview, used: List<Text>, lines: List<Text> }
+// Half of all watches have only plain names.
+pub fn random_words() -> List<Text> {
+  if Sim.below(2) == 0 {
+    return [sim.one_of(names)] + names.filter(_ => Sim.below(4) > 0)
+  }
+
+  List.filled_by(1 + Sim.below(5), _ => sim.one_of(names + patterns))
+}
+
+// A preview, and the model as it was when its client was last up to date.
+type Client { preview: Preview, words: List<Text>, seen: Model }
 
 fn connect(state: State, model: Model, theme: Text) -> Client {
-  used = names.filter(_ => Sim.below(4) > 0)
-  fresh = preview.open(state, Name(theme), used.map(name => Word.name(Name(name))))
-  expect preview.lines(fresh.shown) == model.view(theme, used)
-  Client { preview: fresh, used, lines: model.view(theme, used) }
+  words = random_words()
+  :watch(name, parsed) =
+    protocol.parse("WATCH {theme} {words.join(" ")}") else panic("it's a watch")
+  fresh = preview.open(state, name, parsed)
+  expect preview.lines(fresh.shown) == model.view(theme, words)
+  Client { preview: fresh, words, seen: model }
 }
 
 fn Client.catch_up(edit self, state: State, model: Model) {
-  fresh = model.view(@preview.theme, @used)
-  changed = fresh.filter(line => not @lines.has(line))
+  changed = model.patch(@seen, @preview.theme, @words)
   expect @preview.has_news(state) == not changed.is_empty()
   expect preview.lines(@preview.catch_up(state)) == changed
-  @lines = fresh
+
+  // It keeps no name that's gone, however many come and go.
+  expect preview.lines(@preview.shown) == model.view(@preview.theme, @words)
+  @seen = model
 }
 
 fn compare_with_model(is_inheritance: Bool) {
