@@ -692,32 +692,97 @@ fn add_dense_themes() {
   expect send("bo", "PARENTS t93 t1 t2 t3 t4 t5 t6 t7 t8 t9").starts_with("ERR full ")
 }
 
+fn combine_and_convert_themes() {
+  combine_sports_and_dark()
+  expect send("derby", "WATCH derby ink paper link gap")
+    == "OK 4\nink #eeeeee\npaper #222222\nlink #99c2ad\ngap 12px"
+  edit_and_reorder_parents()
+  try_refused_edits()
+
+  expect send("ann", "THEME late base dark") == "OK"
+  expect send("ann", "ORDER late") == "OK 3\nlate\ndark\nbase"
+  expect send("ann", "THEME print base; PARENTS sports print") == "OK"
+  expect receive("derby") == ""
+
+  restart(each(Stop.all))
+  expect send("bo", "THEMES") == """
+    OK 7
+    base
+    sports print
+    dark base
+    sports-dark dark sports
+    derby sports-dark
+    late base dark
+    print base
+    """
+  expect send("bo", "ORDER derby") == "OK 6\nderby\nsports-dark\ndark\nsports\nprint\nbase"
+  add_dense_themes()
+}
+
 test "themes are combined and converted while a preview stays open" {
+  with_server(combine_and_convert_themes)
+}
+
+// ## Patterns in combined themes
+
+// The preview's reply, with " / " between its lines.
+fn gallery(line: Str) -> Text { send("gallery", line).replace("\n", " / ") }
+
+fn expect_news(edit_line: Str, news: Str) {
+  expect send("bo", edit_line) == "OK"
+  expect receive("gallery").replace("\n", " / ") == news
+}
+
+fn watch_buttons() {
+  buttons = "COLOR btn.bg brand; COLOR btn.text #fff; SIZE btn.pad scale(gap, 0.5); "
+    + "SIZE btn-wide 20rem; SIZE gutter scale(gap, 2); RENAME gutter column-gap"
+  expect send("bo", buttons) == "OK"
+  expect gallery("WATCH derby btn.*") == "OK 3 / btn.bg #006633 / btn.pad 6px / btn.text #ffffff"
+
+  expect_news("SET sports brand #052", "PATCH 1 / btn.bg #005522")
+  expect_news("SET dark ink #ddd", "")
+  expect_news("SET sports-dark gap 16px", "PATCH 1 / btn.pad 8px")
+
+  expect gallery("WATCH derby btn.text nope btn* ink")
+    == "OK 6 / btn.text #ffffff / nope unset / btn-wide 20rem / btn.bg #005522 / btn.pad 8px / "
+      + "ink #dddddd"
+
+  expect gallery("WATCH base ink* g*") == "OK 3 / ink #111111 / gap 8px / gutter 16px"
+  expect gallery("WATCH base *")
+    == "OK 11 / brand #003366 / btn-wide 20rem / btn.bg #003366 / btn.pad 4px / btn.text #ffffff / "
+      + "column-gap 16px / gap 8px / gutter 16px / ink #111111 / link #003366 / paper #ffffff"
+}
+
+fn try_refused_watches() {
+  expect gallery("WATCH t93 zz*") == "OK 0"
+  expect_news("REMOVE-THEME t93", "GONE t93")
+
+  expect gallery("WATCH dark p*") == "OK 1 / paper #000000"
+  for line in ["WATCH dark *.bg", "WATCH dark btn**", "WATCH dark 9*", "WATCH d* ink"] {
+    expect gallery(line).starts_with("ERR syntax ")
+  }
+
+  expect send("bo", "REMOVE btn*").starts_with("ERR syntax ")
+  expect gallery("WATCH nope *").starts_with("ERR missing ")
+  expect_news("SET dark paper #111", "PATCH 1 / paper #111111")
+}
+
+fn watch_the_most_names() {
+  for steps in List.filled_by(4_989, i => "SIZE s{i + 1} 1px").chunks(1_000) {
+    expect_news(steps.join("; "), "")
+  }
+
+  reply = gallery("WATCH base * s* ink")
+  expect reply.starts_with("OK 5000 / ") and reply.ends_with(" / s999 1px")
+  expect gallery("WATCH base * nope") == too_many
+}
+
+test "a gallery watches those themes by patterns" {
   with_server(() => {
-    combine_sports_and_dark()
-    expect send("derby", "WATCH derby ink paper link gap")
-      == "OK 4\nink #eeeeee\npaper #222222\nlink #99c2ad\ngap 12px"
-    edit_and_reorder_parents()
-    try_refused_edits()
-
-    expect send("ann", "THEME late base dark") == "OK"
-    expect send("ann", "ORDER late") == "OK 3\nlate\ndark\nbase"
-    expect send("ann", "THEME print base; PARENTS sports print") == "OK"
-    expect receive("derby") == ""
-
-    restart(each(Stop.all))
-    expect send("bo", "THEMES") == """
-      OK 7
-      base
-      sports print
-      dark base
-      sports-dark dark sports
-      derby sports-dark
-      late base dark
-      print base
-      """
-    expect send("bo", "ORDER derby") == "OK 6\nderby\nsports-dark\ndark\nsports\nprint\nbase"
-    add_dense_themes()
+    combine_and_convert_themes()
+    watch_buttons()
+    try_refused_watches()
+    watch_the_most_names()
   })
 }
 
