@@ -17,6 +17,9 @@ pub type Preview {
   words: List<Word>,
 }
   claim @words.is_empty() or every name, _ in @shown { @words.any(word => word.covers(name)) }
+  claim every word in @words {
+    if word is :name(name) { @shown.has(name) }
+  }
 
 pub spec fn Preview.covers(self, name: Name) -> Bool {
   if @words.is_empty() { @shown.has(name) } else { @words.any(word => word.covers(name)) }
@@ -75,12 +78,36 @@ pub fn open(state: State, theme: Name, words: [Word]) -> Preview {
 
 // A name that's covered twice keeps its first place.
 fn view(state: State, palette: Palette, words: [Word], max_names: Size? = none) -> View {
+  claim if max_names is none { succeeds }
+  claim if succeeds {
+    every name: Name {
+      if is_listed(name, words, state) {
+        result.get(name) == some(state.look_up(palette, name))
+      } else {
+        not result.has(name)
+      }
+    }
+  }
+
   var shown = View()
-  for word in words {
+  for done, word in words {
+    invariant every name: Name { shown.has(name) == is_listed(name, words[..done], state) }
+    invariant every name, value in shown { value == state.look_up(palette, name) }
+
     match word {
       :name(name) => shown[name] = state.look_up(palette, name)
-      :pattern(prefix) => for name in state.sheet.names_beginning(prefix) {
-        shown[name] = state.look_up(palette, name)
+      :pattern(prefix) => {
+        names = state.sheet.names_beginning(prefix)
+        spec before = shown
+        for at, name in names {
+          invariant every each: Name {
+            shown.has(each) == (before.has(each) or names[..at].has(each))
+          }
+
+          invariant every each, value in shown { value == state.look_up(palette, each) }
+
+          shown[name] = state.look_up(palette, name)
+        }
       }
     }
 
@@ -98,20 +125,71 @@ fn Preview.patch(self, state: State) -> View {
   palette = state.palette(@theme)
   var patch = View()
   for name, shown in @shown {
+    invariant every each: Name {
+      if @shown.has(each)
+          and not _rest.has(each)
+          and @showing(each) != state.resolved(@theme, each) {
+        patch.get(each) == some(state.resolved(@theme, each))
+      } else {
+        not patch.has(each)
+      }
+    }
+
     current = state.look_up(palette, name)
     if current != shown { patch[name] = current }
   }
 
-  for word in @words {
+  prove every name: Name { state.look_up(palette, name) == state.resolved(@theme, name) }
+  prove every name: Name {
+    if @shown.has(name) { @covers(name) }
+  }
+
+  @add_new_names(edit patch, state, palette)
+  patch
+}
+
+// A pattern covers this name and a value has it, but it has no line yet.
+spec fn is_new(name: Name, words: [Word], shown: View, state: State, palette: Palette) -> Bool {
+  not shown.has(name)
+    and words.any(word => word.covers(name))
+    and state.look_up(palette, name) is not none
+}
+
+fn Preview.add_new_names(self, edit patch: View, state: State, palette: Palette) {
+  claim every name: Name {
+    if is_new(name, @words, @shown, state, palette) {
+      patch.get(name) == some(state.look_up(palette, name))
+    } else {
+      patch.get(name) == (old patch).get(name)
+    }
+  }
+
+  for done, word in @words {
+    invariant every name: Name {
+      if is_new(name, @words[..done], @shown, state, palette) {
+        patch.get(name) == some(state.look_up(palette, name))
+      } else {
+        patch.get(name) == (old patch).get(name)
+      }
+    }
+
     :pattern(prefix) = word else continue
-    for name in state.sheet.names_beginning(prefix) {
+    names = state.sheet.names_beginning(prefix)
+    spec before = patch
+    for at, name in names {
+      invariant every each: Name {
+        if names[..at].has(each) and is_new(each, [word], @shown, state, palette) {
+          patch.get(each) == some(state.look_up(palette, each))
+        } else {
+          patch.get(each) == before.get(each)
+        }
+      }
+
       if not @shown.has(name) and state.look_up(palette, name) is some(value) {
         patch[name] = value
       }
     }
   }
-
-  patch
 }
 
 // Returns the patch to send, and counts it as sent.
@@ -147,7 +225,7 @@ pub fn Preview.catch_up(edit self, state: State) -> View {
 
 // Sorts by the first word that covers each name, and then by its bytes.
 fn in_order(patch: View, words: [Word]) -> View {
-  claim result == patch
+  claim every name: Name { result.get(name) == patch.get(name) }
 
   places = patch.map((name, _) => {
     (words.find_where(word => word.covers(name)) else panic("a patch's names are covered"), name)
@@ -174,4 +252,12 @@ pub proof fn patched_matches_fresh(preview: Preview, words: [Word], state: State
   claim if preview.patch(state) returns patch and open(state, preview.theme, words) returns fresh {
     fresh.showing(name) == (patch.get(name) else preview.showing(name))
   }
+}
+
+// **Only what was asked for.** Neither the reply nor any patch has a name that no word covers.
+pub proof fn sends_only_covered(preview: Preview, words: [Word], state: State, name: Name) {
+  require not words.any(word => word.covers(name))
+
+  claim if open(state, preview.theme, words) returns fresh { not fresh.shown.has(name) }
+  claim if preview.follows(words) and preview.patch(state) returns patch { not patch.has(name) }
 }

@@ -83,7 +83,13 @@ pub fn Sheet.name_of(self, id: TokenId) -> Name {
 }
 
 // Current and former names, sorted by their bytes.
-pub fn Sheet.names_beginning(self, prefix: Prefix) -> List<Name> { @ids.keys_in(:prefix(prefix)) }
+pub fn Sheet.names_beginning(self, prefix: Prefix) -> List<Name> {
+  claim every name: Name {
+    result.has(name) == (@ids.row(name) is not none and name.starts_with(prefix))
+  }
+
+  @ids.keys_in(:prefix(prefix))
+}
 
 fn Sheet.token(self, id: TokenId) -> Token { @tokens.get(id) else panic("a saved id has a token") }
 
