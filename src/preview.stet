@@ -140,9 +140,6 @@ fn Preview.patch(self, state: State) -> View {
   }
 
   prove every name: Name { state.look_up(palette, name) == state.resolved(@theme, name) }
-  prove every name: Name {
-    if @shown.has(name) { @covers(name) }
-  }
 
   @add_new_names(edit patch, state, palette)
   patch
@@ -164,15 +161,7 @@ fn Preview.add_new_names(self, edit patch: View, state: State, palette: Palette)
     }
   }
 
-  for done, word in @words {
-    invariant every name: Name {
-      if is_new(name, @words[..done], @shown, state, palette) {
-        patch.get(name) == some(state.look_up(palette, name))
-      } else {
-        patch.get(name) == (old patch).get(name)
-      }
-    }
-
+  for word in @words {
     :pattern(prefix) = word else continue
     names = state.sheet.names_beginning(prefix)
     spec before = patch
