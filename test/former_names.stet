@@ -27,7 +27,7 @@ fn outgrow_the_quota(port: net.Port) {
   nested = List.filled_by(stem.size, i => "{stem[i..]}*").join(" ")
   start = Clock.monotonic()
   ask(edit editor, "WATCH base {nested}", "ERR full a preview can use 5000 names")
-  if Clock.monotonic() - start > 2s { panic("refusing a watch took over two seconds") }
+  if Clock.monotonic() - start > 1s { panic("refusing a watch took over a second") }
 }
 
 fn main() {
