@@ -1,7 +1,7 @@
 # Notes
 
 ## Open questions
-- **What should happen to a running watch whose patterns come to cover more than 5,000 names?** The ticket only limits a `WATCH` as it's sent. So the edit is accepted and the preview goes on being patched, though the same `WATCH` would now be `full`. With former names, it could reach 85,000 names, and 17 times the memory. The alternative is to end the watch, which needs a message that previews don't know yet.
+- **What should happen to a running watch whose patterns come to cover more than 5,000 names?** The ticket only limits a `WATCH` as it's sent. So the edit is accepted and the preview goes on being patched, though the same `WATCH` would now be `full`. With former names, it could reach 85,000 names and 28 MB, and many such previews could run the server short of memory. The alternative is to end the watch, which needs a message that previews don't know yet.
 
 ## Rules that must always hold
 1. In every theme, a value is what the first definition in the theme's order says. That order is the theme itself and then each parent's order in turn, in which a theme keeps only its last place.

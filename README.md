@@ -39,6 +39,13 @@ Of all that, the preview is sent only this:
     PATCH 1
     gutter 15px
 
+A preview can ask for names by their beginning:
+
+    > WATCH dark g*
+    OK 2
+    gap 10px
+    gutter 15px
+
 A theme can combine others:
 
     > SET sports gap 12px; SET dark gap 14px; THEME sports-dark sports dark
@@ -95,7 +102,11 @@ A combined theme is checked like any other, so an edit to one of its parents can
 | `FORMER` | A former name, and the value's name now |
 
 ### Previews
-`WATCH theme name…` replies with a line of `name result` for each name, where the result is `unset` if no value has that name. After that, `PATCH n` and n such lines arrive whenever some of them change. If the theme is removed, `GONE theme` ends the watch. Keep the connection open in both directions. It can still send any request, and a new `WATCH` replaces the last.
+`WATCH theme word…` takes names and patterns. It replies with a line of `name result` for each name, where the result is `unset` if no value has that name. After that, `PATCH n` and n such lines arrive whenever some of them change. If the theme is removed, `GONE theme` ends the watch. Keep the connection open in both directions. It can still send any request, and a new `WATCH` replaces the last, unless it's refused.
+
+A **pattern** is a name followed by `*`, or a `*` alone. It stands for every current or former name that begins with what comes before the `*`, so `btn.*` covers `btn.bg`, and `ink*` covers `ink`. The reply is as if those names were written in its place, sorted by their bytes. A name that's covered twice has one line, at its first place. A pattern that covers nothing adds no line, so the reply can be `OK 0`.
+
+A pattern also covers names that come later, so a patch can have a name that the reply didn't. One that goes is sent as `unset`, which a preview should treat like a name that has no line.
 
 ### Refusals
 | Reason | Why |
@@ -107,11 +118,13 @@ A combined theme is checked like any other, so an edit to one of its parents can
 | `unsaved`, `unsure` | The server couldn't save it. After `unsure`, or no reply, look before you send it again. An edit that got no reply may still be saving, and so not show until a later edit is confirmed |
 | `unknown`, `long`, `busy` | It isn't a command, the line is over 512 KB, or the server has no room. The connection is then closed |
 
-The quotas are 5,000 values, 100 themes, 8 parents for a theme, 20,000 overrides and 5,000 pairs, 64 bytes in a name, 16 former names for a value, 16 blends and scales in an expression, 1,000 steps in an edit and 5,000 names in a watch.
+The quotas are 5,000 values, 100 themes, 8 parents for a theme, 20,000 overrides and 5,000 pairs, 64 bytes in a name, 16 former names for a value, 16 blends and scales in an expression and 1,000 steps in an edit. A `WATCH` can have 5,000 words after the theme, which can come to 5,000 different names. If its patterns come to cover more later, it's still patched.
 
 Each edit resolves every theme again, and other clients wait for that. It took 2 ms with 500 values in 10 themes, and 100 ms once 500 previews each watched 200 of them. With every quota full, it took 0.6 to 2.5 s before any previews, depending on the machine and on how long the themes' names were. Giving each of 100 themes eight parents added about 10 ms.
 
-The server takes one connection for each 2 MB of memory, which is the machine's unless `STET_MEMORY` says otherwise. Give it 1 GB if every quota may be full. With less, a full house of the largest previews can leave no room for an edit, whose connection is then reset.
+When 5,000 values changed, each preview of them took about 3 ms with plain names, and 6 ms with one pattern. With 5,000 patterns it took 10 ms, or 70 ms if a name also came or went. Patterns that overlap each take their own time. The worst that was tried is 58 that all covered the same 85,000 names, which took about 4 s.
+
+The server takes one connection for each 2 MB of memory, which is the machine's unless `STET_MEMORY` says otherwise. Give it 1 GB if every quota may be full. With less, a full house of the largest previews can leave no room for an edit, whose connection is then reset. A preview can also outgrow its share, by having thousands of long patterns (1.6 MB) or by growing past 5,000 names (28 MB at 85,000). If there are too many of those, some connections are reset.
 
 ## What's proved
 The proofs say what's true if an edit is accepted, and not that it will be. They assume that the store works, and that the data folder was only ever written by this server, or was converted correctly from the one before.
@@ -122,16 +135,18 @@ The proofs say what's true if an edit is accepted, and not that it will be. They
 - A theme never takes a definition from an ancestor when it, or another of its ancestors that descends from that one, overrides the value.
 - No theme has a circular reference, and every declared pair meets its ratio in every theme.
 - An accepted edit that only renames leaves every existing name with the same result in every theme.
-- A patch has exactly the names that the preview uses and whose results differ from what it was last given. Applying it gives what a fresh preview gets.
+- A `WATCH` that's accepted has a line for each plain name, and for each current or former name that a pattern covers, with its result now. It has no others.
+- A patch has exactly the names that the preview's words cover and whose results differ from what it was last given, including names that have come or gone. Applying it gives what a fresh preview gets, if a name with no line counts as `unset`.
 - Each channel of a blend lies between those of its two colors, and equals one of them at 0% and 100%.
 
 The rules about names, values, cycles and contrast are required of every change that the server can save, including any that's added later.
 
 ## What's only tested
 - That a good edit is accepted, that a refusal gives the right reason and the first theme that has a problem, and that the listings are right, including which overrides clash. Random edits with every kind of step are compared with a plain model, along with the patches that they cause, both in memory and through the real server with restarts.
+- The order of the lines in a reply to `WATCH` or a patch, and that a `WATCH` with patterns is only `full` when it's over the quota.
 - The arithmetic: that the contrast ratio is WCAG's, a scale's result, and a blend's exact value. The proofs use the same functions as the code for these.
 - All that happens on a connection: reading a request, handing it to the proved code, and sending the reply or a patch without delay.
 - That a refused edit changes nothing, that a confirmed one survives crashes and power failures, and that one answered `unsaved` never turns up. These run the real server on a simulated disk and network.
 - That a data folder from before themes had several parents is converted correctly. test/one-parent-data/ is one that the older server wrote.
 - That editors and previews can act at once, and that connections are closed at their time limits and no sooner.
-- The quotas, and that a server with little memory makes listings wait and turns extra connections away. test/run.stet runs the built server on the largest site.
+- The quotas, and that a server with little memory makes listings wait and turns extra connections away. test/run.stet runs the built server on the largest site, and test/former_names.stet on one with the most names.

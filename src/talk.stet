@@ -16,7 +16,7 @@ pub const options: listener.Options = listener.Options {
   request_read_timeout: 30s,
   shutdown_timeout: 4s,
   files_per_connection: 0,
-  memory_per_connection: 1 << 20,  // The largest preview was measured at 850 KB.
+  memory_per_connection: 1 << 20,  // The largest preview of plain names was measured at 850 KB.
 }
 
 pub fn handle_connection(edit connection: listener.Connection) {
