@@ -127,25 +127,35 @@ When 5,000 values changed, each preview of them took about 3 ms with plain names
 The server takes one connection for each 2 MB of memory, which is the machine's unless `STET_MEMORY` says otherwise. Give it 1 GB if every quota may be full. With less, a full house of the largest previews can leave no room for an edit, whose connection is then reset. A preview can also outgrow its share, by having thousands of long patterns (1.6 MB) or by growing past 5,000 names (28 MB at 85,000). If there are too many of those, some connections are reset.
 
 ## What's proved
-The proofs say what's true if an edit is accepted, and not that it will be. They assume that the store works, and that the data folder was only ever written by this server, or was converted correctly from the one before.
-- An accepted edit does just what its steps say, in order, and no step is skipped for naming something that isn't there. Every name, definition, theme and pair that they don't name is left as it was. So a pair keeps its ratio until it's declared again or unpaired.
-- A name works just if it's one value's current or former name, and no two values share one. Every pair is of two colors that exist, and no override outlives its theme.
-- No theme descends from itself, even between two steps, and every other theme descends from `base`.
-- Each value in each theme is what its definition there comes to. That's the definition of the first theme in its order that has one, and the order is as described above, for the parents that the themes have now. So a theme with one parent uses its own definition if it has one, and otherwise its parent's.
-- A theme never takes a definition from an ancestor when it, or another of its ancestors that descends from that one, overrides the value.
-- No theme has a circular reference, and every declared pair meets its ratio in every theme.
-- An accepted edit that only renames leaves every existing name with the same result in every theme.
-- A `WATCH` that's accepted has a line for each plain name, and for each current or former name that a pattern covers, with its result now. It has no others.
-- A patch has exactly the names that the preview's words cover and whose results differ from what it was last given, including names that have come or gone. Applying it gives what a fresh preview gets, if a name with no line counts as `unset`.
-- Each channel of a blend lies between those of its two colors, and equals one of them at 0% and 100%.
+The proofs say what's true if an edit or a `WATCH` is accepted, and not that it will be. They don't cover reading a request, or writing and sending a reply or a patch. They assume that the store works, and that the data folder was only ever written by this server, or was converted correctly from the one before.
 
-The rules about names, values, cycles and contrast are required of every change that the server can save, including any that's added later.
+After every change that the server can save, including any kind that's added later:
+- Each name that works is the current or former name of exactly one value, and all such names work.
+- Every pair is of two colors that exist, and no override outlives its theme.
+- No theme descends from itself, and every theme but `base` descends from `base`.
+- Each theme's order is as described above, for the parents that the themes have now. Each value comes to what the first definition in that order says. So a theme with one parent uses its own definition if it has one, and otherwise its parent's.
+- A theme never takes a definition from an ancestor when it, or another of its ancestors that descends from that one, overrides the value.
+- No theme has a circular reference, and every declared pair meets its ratio in every theme. That the ratio is worked out as WCAG says is only tested.
+
+Of an edit:
+- It does just what its steps say, in order, and leaves every other name, definition, theme and pair as it was. So a pair keeps its ratio until it's declared again or unpaired.
+- The values and themes that each step uses exist, so a mistyped name is never skipped. That `UNPAIR` and `INHERIT` are refused when there's nothing to drop is only tested.
+- No theme descends from itself between two steps.
+- If it only renames, every existing name keeps its result in every theme.
+
+Of a preview:
+- The reply to `WATCH` has each plain name, and each current or former name that a pattern covers, with its result now. It has no others.
+- A patch has exactly the covered names whose results differ from what the preview was last given, including names that have come or gone.
+- A patched preview has the current result of every name that it covers, if a name with no line counts as `unset`. So it matches a fresh one, except that a fresh one is refused as `full` once the same words come to over 5,000 names.
+
+Of a blend:
+- Each channel lies between those of its two colors. It's the first color at 0%, and the second at 100%.
 
 ## What's only tested
 - That a good edit is accepted, that a refusal gives the right reason and the first theme that has a problem, and that the listings are right, including which overrides clash. Random edits with every kind of step are compared with a plain model, along with the patches that they cause, both in memory and through the real server with restarts.
 - The order of the lines in a reply to `WATCH` or a patch, and that a `WATCH` with patterns is only `full` when it's over the quota.
 - The arithmetic: that the contrast ratio is WCAG's, a scale's result, and a blend's exact value. The proofs use the same functions as the code for these.
-- All that happens on a connection: reading a request, handing it to the proved code, and sending the reply or a patch without delay.
+- All that happens on a connection: reading a request, handing it to the proved code, waking a preview after an edit, writing results as text, and sending the reply or a patch without delay.
 - That a refused edit changes nothing, that a confirmed one survives crashes and power failures, and that one answered `unsaved` never turns up. These run the real server on a simulated disk and network.
 - That a data folder from before themes had several parents is converted correctly. test/one-parent-data/ is one that the older server wrote.
 - That editors and previews can act at once, and that connections are closed at their time limits and no sooner.
