@@ -19,3 +19,43 @@ I saw each of these in the built server. They're known gaps, or the server libra
 - A data folder that was already in use, reached through a link, replaced while in use, damaged or cut short, and writes that failed and then worked again. Each was handled, refused or logged. A journal that's cut short after a crash opens without the edits that were cut, and says so in the log.
 
 I didn't time plain watches against the server from before patterns, or try the older data format.
+
+## 2027-01-07, at b4bb8aa: one bug
+This one looked where the review above didn't.
+
+### The bug
+**With the 1 GB that README.md asks for, previews that stop reading get other clients' connections reset.**
+
+Input:
+1. Start the built server with `STET_MEMORY=1G`, on a site like `build_site`'s in test/run.stet. It has 5,000 colors with 64-byte names, of which all but `paper` follow from the first, and 100 themes. Its pairs and overrides are nearly at their quotas.
+2. Connect an editor and 510 previews, which the server admits. Each preview watches the 5,000 plain names in one of the themes, and reads its reply.
+3. Have some of the previews stop reading, as when they're paused or their network stalls. The rest read each patch before the next edit is sent.
+4. Send up to 12 edits, one at a time, that each set the first color in `base` to another dark one.
+
+The right answer is `OK` for each edit, and each patch for every preview that's reading. README.md says to give the server 1 GB if every quota may be full, and that it's "with less" that a full house of the largest previews can get an editor reset. Its only exceptions are previews with thousands of long patterns or over 5,000 names, and these have neither. NOTES.md lets the server drop the client that stopped reading, but not the others.
+
+What the program did:
+
+| Previews that stop reading | Result |
+|-|-|
+| None | Right |
+| 100 | Right. Only stalled ones were dropped |
+| 200 | **29 to 37 of the 310 previews that were reading were dropped,** in 3 tries of 3 |
+| All 510 | **The editor's connection was reset with no reply,** at the third to fifth edit, in 6 tries of 6. One of those used `WATCH theme *` |
+
+The reset edit wasn't made, and edits worked again within about 5 s. I saw no confirmed edit lost. The editor wasn't reset with 2 GB and 510 previews. On a plainer site, where each color just refers to the first and nothing is overridden or paired, it wasn't reset either, but 0 to 10 reading previews were dropped.
+
+### For the owner to decide
+**A server with too little memory can accept a site that it then can't edit or shrink.** With `STET_MEMORY=96M`, it accepted 5,000 values with the longest definitions, and 99 more themes. The next edit, a batch of overrides, was reset with no reply. So were a one-step `SET`, `REMOVE` and `REMOVE-THEME`, with no previews connected, and `REMOVE-THEME` still was after a restart. README.md asks for 1 GB for such a site, so I don't count it as a bug. But it only warns of resets when there are previews, and the client is told nothing.
+
+### What I tried
+All of these were right.
+- **The older data format.** I built the server from before several parents, and had it write 60 random folders, ending in stops or kills. Each opened with the same listings, even after kills during the first start, and further random edits got the same replies from both servers. The fullest site converted too. Going back to the older server damaged no folder.
+- **Plain watches against the server from before patterns.** With 50 previews of 4,990 names, opening, patching and edits that change none of them took the same processor time, within the noise.
+- **A long run.** In 280,000 edits that each added and removed a value and a theme, with a preview opened and closed for each, memory stayed at 7 MB and no files leaked. The folder stayed within about 5 MB, and was the same after a kill.
+- **Contrast at its threshold.** 12,000 pairs just over or under their ratio, as near as 0.000000002, were judged as WCAG's formula says at 40 digits.
+- **A busy server.** Forty editors at once on the fullest site, while new previews connected. 99 of the largest `SHOW`s piped in. A preview that sent its own requests in pieces while four editors flooded it with patches.
+- **Small things.** Edits that change only the order of themes or parents, and then a restart. Huge exponents, 400,000-digit sizes, a byte order mark, and values called `blend` or `unset`.
+- **On the simulated disk and clock.** `GONE` after two hours' silence leaves the connection open. An edit whose client dropped reaches previews without a later edit. After `unsure`, what `SHOW` says still holds after each kind of restart.
+
+I didn't try a real slow network, or the server library's backups and live takeover.
