@@ -586,24 +586,25 @@ const too_many = "ERR full a preview can use 5000 names"
 // Asks for this many names that no value has.
 fn unset_names(count: Size) -> Text { List.filled_by(count, i => "n{i}").join(" ") }
 
-test "a watch can have 5,000 words that come to 5,000 different names, and no more" {
+test "a watch can have 5,000 words and no more, however many names they come to" {
   with_site(() => {
     expect send("bo", "WATCH dark{" g*".repeat(5_000)}") == "OK 1\ngap 8px"
     expect send("bo", "WATCH dark{" z*".repeat(5_001)}") == too_many
-    expect send("bo", "WATCH dark * {unset_names(4_997)}") == too_many
     expect send("bo", "WATCH nope * {unset_names(4_997)}") == "ERR missing no theme is called nope"
     expect send("bo", "SET base gap 9px; SET dark ink #eee") == "OK\nPATCH 1\ngap 9px"
     expect send("bo", "WATCH dark * gap i* {unset_names(4_996)}").starts_with("OK 5000\n")
+    expect send("bo", "WATCH dark * {unset_names(4_999)}").starts_with("OK 5003\n")
   })
 }
 
-test "a watch that grows past 5,000 names is still patched, though a new one is full" {
+test "a watch that grows past 5,000 names is still patched, and matches a fresh one" {
   with_site(() => {
     watch = "WATCH dark * {unset_names(4_996)}"
-    expect send("bo", watch).starts_with("OK 5000\n")
+    first = send("bo", watch)
+    expect first.starts_with("OK 5000\n")
     expect send("ann", "RENAME gap space") == "OK"
     expect receive("bo") == "PATCH 1\nspace 8px"
-    expect send("bo", watch) == too_many
+    expect patched(send("fresh", watch)) == patched("{first}\nspace 8px")
     expect send("ann", "SET base gap 9px") == "OK"
     expect receive("bo") == "PATCH 2\ngap 9px\nspace 9px"
   })
@@ -774,7 +775,15 @@ fn watch_the_most_names() {
 
   reply = gallery("WATCH base * s* ink")
   expect reply.starts_with("OK 5000 / ") and reply.ends_with(" / s999 1px")
-  expect gallery("WATCH base * nope") == too_many
+  longer = gallery("WATCH base * nope")
+  expect longer.starts_with("OK 5001 / ") and longer.ends_with(" / nope unset")
+}
+
+fn reload_after_a_rename() {
+  lines = gallery("WATCH base *").strip_prefix("OK 5000 / ") else panic("expected 5,000 names")
+  expect_news("RENAME s1 u1", "PATCH 1 / u1 1px")
+  expect send("reloaded", "WATCH base *").replace("\n", " / ") == "OK 5001 / {lines} / u1 1px"
+  expect send("reloaded", "WATCH base{" ink".repeat(5_001)}") == too_many
 }
 
 test "a gallery watches those themes by patterns" {
@@ -783,6 +792,7 @@ test "a gallery watches those themes by patterns" {
     watch_buttons()
     try_refused_watches()
     watch_the_most_names()
+    reload_after_a_rename()
   })
 }
 
