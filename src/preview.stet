@@ -57,8 +57,7 @@ pub spec fn is_listed(name: Name, words: [Word], state: State) -> Bool {
 
 // Fails if there's no such theme, as do the methods, or if the words come to too many names.
 pub fn open(state: State, theme: Name, words: [Word]) -> Preview {
-  claim if succeeds { state.has_palette(theme) }
-  claim if state.has_palette(theme) and words.all(word => word is :name(_)) { succeeds }
+  claim succeeds == state.has_palette(theme)
   claim if succeeds {
     result.theme == theme and result.follows(words) and result.is_current(state)
   }
@@ -234,12 +233,14 @@ pub fn lines(view: View) -> List<Text> {
   view.map((name, value) => "{name} {value?.css() else "unset"}")
 }
 
-// **Patches.** A client that applies a patch to what it was showing has what a fresh preview has.
+// **Patches.** A preview that can be patched can also be opened afresh. A client that applies the
+// patch to what it was showing has what the fresh one has.
 pub proof fn patched_matches_fresh(preview: Preview, words: [Word], state: State, name: Name) {
   require preview.follows(words)
 
-  claim if preview.patch(state) returns patch and open(state, preview.theme, words) returns fresh {
-    fresh.showing(name) == (patch.get(name) else preview.showing(name))
+  claim if preview.patch(state) returns patch {
+    open(state, preview.theme, words) returns fresh
+      and fresh.showing(name) == (patch.get(name) else preview.showing(name))
   }
 }
 
