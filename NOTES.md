@@ -1,14 +1,14 @@
 # Notes
 
 ## Open questions
-- **What should happen to a running watch whose patterns come to cover more than 5,000 names?** The ticket only limits a `WATCH` as it's sent. So the edit is accepted and the preview goes on being patched, though the same `WATCH` would now be `full`. With former names, it could reach 85,000 names and 28 MB, and many such previews could run the server short of memory. The alternative is to end the watch, which needs a message that previews don't know yet.
+None.
 
 ## Rules that must always hold
 1. In every theme, a value is what the first definition in the theme's order says. That order is the theme itself and then each parent's order in turn, in which a theme keeps only its last place.
 2. No theme, whatever it combines, ever has a circular reference, or a declared pair whose text is unreadable.
 3. An edit that would cause either is refused with the theme's name, and a refused edit changes nothing.
 4. Renaming a value changes no resolved result.
-5. A patched preview always matches one that's freshly connected. So a pattern also covers names that come after the `WATCH`.
+5. A patched preview always matches one that's freshly connected. So a pattern also covers names that come after the `WATCH`, and a running preview's `WATCH` is never `full` when it's sent afresh.
 6. A preview is sent only the names that one of its words covers, and only when their values really changed.
 7. An edit that was confirmed is never lost, and one that was answered `unsaved` is never made.
 8. A step leaves alone what it doesn't name. So a pair stays until it's unpaired.
@@ -37,7 +37,7 @@
 - A preview that already covers a rename's new name, by a pattern or plainly, is sent its value, since that name was unset.
 - Previews don't keep a value or a former name from being removed. They're sent `unset`. If only a pattern covered the name, a fresh preview has no line for it, which means the same.
 - A patch's lines are in the order of the reply to `WATCH`. A name that has just come or gone is where it would be, or was.
-- A `WATCH` of over 5,000 words is `full`, even if one is malformed. One whose theme is missing is `missing`, however many names its patterns cover. Plain names that are unset count toward the 5,000 names.
+- A `WATCH` of over 5,000 words is `full`, even if one is malformed.
 - A `*` in a command's own word, as in `WATCH*`, makes it `unknown` and not `syntax`, since the client may be speaking another protocol.
 - A preview that falls behind gets one patch for several edits, and none for a value that changed and changed back.
 - If a preview's theme is removed and added again in one edit, or while the preview is behind, it follows the new theme and isn't sent `GONE`.

@@ -118,7 +118,7 @@ A pattern also covers names that come later, so a patch can have a name that the
 | `unsaved`, `unsure` | The server couldn't save it. After `unsure`, or no reply, look before you send it again. An edit that got no reply may still be saving, and so not show until a later edit is confirmed |
 | `unknown`, `long`, `busy` | It isn't a command, the line is over 512 KB, or the server has no room. The connection is then closed |
 
-The quotas are 5,000 values, 100 themes, 8 parents for a theme, 20,000 overrides and 5,000 pairs, 64 bytes in a name, 16 former names for a value, 16 blends and scales in an expression and 1,000 steps in an edit. A `WATCH` can have 5,000 words after the theme, which can come to 5,000 different names. If its patterns come to cover more later, it's still patched.
+The quotas are 5,000 values, 100 themes, 8 parents for a theme, 20,000 overrides and 5,000 pairs, 64 bytes in a name, 16 former names for a value, 16 blends and scales in an expression and 1,000 steps in an edit. A `WATCH` can have 5,000 words after the theme, and its patterns can cover any number of names.
 
 Each edit resolves every theme again, and other clients wait for that. It took 2 ms with 500 values in 10 themes, and 100 ms once 500 previews each watched 200 of them. With every quota full, it took 0.6 to 2.5 s before any previews, depending on the machine and on how long the themes' names were. Giving each of 100 themes eight parents added about 10 ms.
 
@@ -127,7 +127,7 @@ When 5,000 values changed, each preview of them took about 3 ms with plain names
 The server takes one connection for each 2 MB of memory, which is the machine's unless `STET_MEMORY` says otherwise. Give it 1 GB if every quota may be full. With less, a full house of the largest previews can leave no room for an edit, whose connection is then reset. A preview can also outgrow its share, by having thousands of long patterns (1.6 MB) or by growing past 5,000 names (28 MB at 85,000). If there are too many of those, some connections are reset.
 
 ## What's proved
-The proofs say what's true if an edit or a `WATCH` is accepted, and not that it will be. They don't cover reading a request, or writing and sending a reply or a patch. They assume that the store works, and that the data folder was only ever written by this server, or was converted correctly from the one before.
+The proofs say what's true if an edit is accepted, and not that it will be. They don't cover running out of memory, reading a request, or writing and sending a reply or a patch. They assume that the store works, and that the data folder was only ever written by this server, or was converted correctly from the one before.
 
 After every change that the server can save, including any kind that's added later:
 - Each name that works is the current or former name of exactly one value, and all such names work.
@@ -146,14 +146,15 @@ Of an edit:
 Of a preview:
 - The reply to `WATCH` has each plain name, and each current or former name that a pattern covers, with its result now. It has no others.
 - A patch has exactly the covered names whose results differ from what the preview was last given, including names that have come or gone.
-- A patched preview has the current result of every name that it covers, if a name with no line counts as `unset`. So it matches a fresh one, except that a fresh one is refused as `full` once the same words come to over 5,000 names.
+- A patched preview has the current result of every name that it covers, if a name with no line counts as `unset`. So it matches a fresh one.
+- Once a `WATCH`'s words have been read, it's only refused if its theme is missing, however many names they cover.
 
 Of a blend:
 - Each channel lies between those of its two colors. It's the first color at 0%, and the second at 100%.
 
 ## What's only tested
 - That a good edit is accepted, that a refusal gives the right reason and the first theme that has a problem, and that the listings are right, including which overrides clash. Random edits with every kind of step are compared with a plain model, along with the patches that they cause, both in memory and through the real server with restarts.
-- The order of the lines in a reply to `WATCH` or a patch, and that a `WATCH` with patterns is only `full` when it's over the quota.
+- The order of the lines in a reply to `WATCH` or a patch, and that a `WATCH` is only `full` when it has over 5,000 words.
 - The arithmetic: that the contrast ratio is WCAG's, a scale's result, and a blend's exact value. The proofs use the same functions as the code for these.
 - All that happens on a connection: reading a request, handing it to the proved code, waking a preview after an edit, writing results as text, and sending the reply or a patch without delay.
 - That a refused edit changes nothing, that a confirmed one survives crashes and power failures, and that one answered `unsaved` never turns up. These run the real server on a simulated disk and network.

@@ -581,7 +581,7 @@ test "a pattern that opens while two people add and remove names ends up matchin
   })
 }
 
-const too_many = "ERR full a preview can use 5000 names"
+const too_many = "ERR full a watch can have 5000 words"
 
 // Asks for this many names that no value has.
 fn unset_names(count: Size) -> Text { List.filled_by(count, i => "n{i}").join(" ") }

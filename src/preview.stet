@@ -55,7 +55,7 @@ pub spec fn is_listed(name: Name, words: [Word], state: State) -> Bool {
     or (state.sheet.ids.row(name) is not none and words.any(word => word.covers(name)))
 }
 
-// Fails if there's no such theme, as do the methods, or if the words come to too many names.
+// Fails if there's no such theme, as do the methods.
 pub fn open(state: State, theme: Name, words: [Word]) -> Preview {
   claim succeeds == state.has_palette(theme)
   claim if succeeds {
@@ -72,19 +72,16 @@ pub fn open(state: State, theme: Name, words: [Word]) -> Preview {
   }
 
   distinct = Set.of(words).keys()  // A repeated pattern would look through its names again.
-  Preview { theme, shown: view(state, palette, distinct, protocol.max_watched), words: distinct }
+  Preview { theme, shown: view(state, palette, distinct), words: distinct }
 }
 
 // A name that's covered twice keeps its first place.
-fn view(state: State, palette: Palette, words: [Word], max_names: Size? = none) -> View {
-  claim if max_names is none { succeeds }
-  claim if succeeds {
-    every name: Name {
-      if is_listed(name, words, state) {
-        result.get(name) == some(state.look_up(palette, name))
-      } else {
-        not result.has(name)
-      }
+fn view(state: State, palette: Palette, words: [Word]) -> View {
+  claim every name: Name {
+    if is_listed(name, words, state) {
+      result.get(name) == some(state.look_up(palette, name))
+    } else {
+      not result.has(name)
     }
   }
 
@@ -109,8 +106,6 @@ fn view(state: State, palette: Palette, words: [Word], max_names: Size? = none) 
         }
       }
     }
-
-    if max_names is some(limit) and shown.size > limit { fail protocol.too_many_watched() }
   }
 
   shown
@@ -189,7 +184,6 @@ pub fn Preview.catch_up(edit self, state: State) -> View {
   patch = @patch(state)
 
   // When names come or go, start afresh. That keeps them in order, and forgets those that are gone.
-  // The quota on names is only for a new watch, so an edit can't end this one by adding some.
   if not @words.is_empty() and patch.any((name, value) => value is none or @showing(name) is none) {
     @shown = view(state, state.palette(@theme), @words)
     return in_order(patch, @words)

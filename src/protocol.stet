@@ -6,7 +6,7 @@ import ./refusal { Refusal }
 import ./value { Kind }
 
 const max_steps = 1_000
-pub const max_watched = 5_000
+const max_watched = 5_000
 const max_parents = 8
 
 pub type ParentNames = List<Name> where 1 <= it.size <= max_parents
@@ -76,11 +76,9 @@ pub fn parse(line: Str) -> Request {
 }
 
 fn parse_watched(words: [Str]) -> List<Word> {
-  if words.size > max_watched { fail too_many_watched() }
+  if words.size > max_watched { fail Refusal(:full, "a watch can have {max_watched} words") }
   words.map(parse_word)
 }
-
-pub fn too_many_watched() -> Refusal { Refusal(:full, "a preview can use {max_watched} names") }
 
 fn parse_word(word: Str) -> Word {
   prefix = word.strip_suffix("*") else return :name(parse_name(word))

@@ -9,7 +9,7 @@ import ./queries
 import ./refusal { Refusal }
 import ./state { database }
 
-const max_line_size = 512 << 10  // This is enough to watch as many names as a preview may.
+const max_line_size = 512 << 10  // This is enough for as many words as a WATCH may have.
 
 pub const options: listener.Options = listener.Options {
   idle_timeout: 1h,  // A person may be typing the commands.

@@ -86,7 +86,7 @@ fn edit_under_load(port: net.Port) {
 
   ask(edit editor, "SHOW t99", "OK {token_count}")
   for _ in 0..token_count { _ = read_line(edit editor) }
-  ask(edit editor, "WATCH base{" a".repeat(5_001)}", "ERR full a preview can use 5000 names")
+  ask(edit editor, "WATCH base{" a".repeat(5_001)}", "ERR full a watch can have 5000 words")
 }
 
 // ## Several parents
