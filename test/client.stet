@@ -14,6 +14,12 @@ pub fn with_server<E>(port: net.Port, variables: List<exec.EnvVar>, scenario: fn
   if exec.stop(server, :term, 20s) is not :exited(0) { panic("the server didn't stop cleanly") }
 }
 
+pub fn with_clients<E>(port: net.Port, count: Size, scenario: fn(edit List<Connection>) fails E) {
+  sockets = List.filled_by(count, _ => net.connect("127.0.0.1", port))
+  var clients = sockets.map(socket => listener.wrap_outgoing(socket.id(), 60s))
+  scenario(edit clients)
+}
+
 pub fn read_line(edit client: Connection) -> Text { client.read_line(1 << 20).utf8_lossy() }
 
 pub fn expect_line(edit client: Connection, expected: Str) {
@@ -24,4 +30,21 @@ pub fn expect_line(edit client: Connection, expected: Str) {
 pub fn ask(edit client: Connection, request: Str, expected: Str) {
   client.send("{request}\n")
   expect_line(edit client, expected)
+}
+
+pub fn apply(edit editor: Connection, steps: [Text]) {
+  steps_per_line = 250  // This many of the longest steps fit in a line.
+  for batch in steps.chunks(steps_per_line) { ask(edit editor, batch.join(";"), "OK") }
+}
+
+pub fn listing(heading: Str, lines: [Text]) -> Text {
+  "{heading} {lines.size}\n{lines.join("\n")}\n"
+}
+
+pub fn expect_text(edit client: Connection, expected: Str) {
+  (heading, lines) = expected.cut('\n')
+  expect_line(edit client, heading)
+  if lines is some(rest) and client.read_exact(rest.size) != rest.bytes {
+    panic("{heading} had the wrong lines")
+  }
 }

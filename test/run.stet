@@ -6,15 +6,10 @@ import net
 import settings
 import tasks
 import server/listener { Connection }
-import ./client { ask, expect_line, read_line, with_server }
+import ./client { apply, ask, expect_line, read_line, with_server }
 
 const token_count = 5_000
 const preview_count = 100
-const steps_per_line = 250  // This many of the longest steps fit in a line.
-
-fn apply(edit editor: Connection, steps: [Text]) {
-  for batch in steps.chunks(steps_per_line) { ask(edit editor, batch.join(";"), "OK") }
-}
 
 // ## The largest site
 
