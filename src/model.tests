@@ -474,17 +474,17 @@ fn connect(state: State, model: Model, theme: Text) -> Client {
   :watch(name, parsed) =
     protocol.parse("WATCH {theme} {words.join(" ")}") else panic("it's a watch")
   fresh = preview.open(state, name, parsed)
-  expect preview.lines(fresh.shown) == model.view(theme, words)
+  expect preview.written(fresh.shown()) == model.view(theme, words)
   Client { preview: fresh, words, seen: model }
 }
 
 fn Client.catch_up(edit self, state: State, model: Model) {
   changed = model.patch(@seen, @preview.theme, @words)
   expect @preview.has_news(state) == not changed.is_empty()
-  expect preview.lines(@preview.catch_up(state)) == changed
+  expect preview.written(@preview.catch_up(state)) == changed
 
   // It keeps no name that's gone, however many come and go.
-  expect preview.lines(@preview.shown) == model.view(@preview.theme, @words)
+  expect preview.written(@preview.shown()).sorted() == model.view(@preview.theme, @words).sorted()
   @seen = model
 }
 

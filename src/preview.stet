@@ -1,6 +1,6 @@
 // What one preview has been sent, and what it has to be sent next. A patch is the difference from
 // the current state, and not a replay of edits, so a slow preview skips ahead and needs no queue.
-import ./name { Name }
+import ./name { Name, Prefix }
 import ./palette { Palette }
 import ./protocol { Word }
 import ./state { State }
@@ -9,20 +9,26 @@ import ./value { Value }
 // Some names with their values. A name that no token has is none, and may get a value later.
 pub type View = Map<Name, Value?>
 
-pub type Preview {
-  pub readonly theme: Name,
-  pub readonly shown: View,
+// A word's position in the WATCH.
+type Place = u16
 
-  // The WATCH's words, if any is a pattern. Otherwise there are none, since `shown` has them all.
-  words: List<Word>,
+data Line {
+  value: Value? = none,
+  place: Place,            // Of the first word that covers its name.
+  is_plain: Bool = false,  // Whether a word is just its name, so that it stays while it's unset.
 }
-  claim @words.is_empty() or every name, _ in @shown { @words.any(word => word.covers(name)) }
-  claim every word in @words {
-    if word is :name(name) { @shown.has(name) }
-  }
+
+type Lines = Map<Name, Line>
+
+pub type Preview { pub readonly theme: Name, lines: Lines, patterns: Map<Prefix, Place> }
+  claim every name, line in @lines { line.is_plain or matches(name, @patterns) }
+
+spec fn matches(name: Name, patterns: Map<Prefix, Place>) -> Bool {
+  any prefix, _ in patterns { name.starts_with(prefix) }
+}
 
 pub spec fn Preview.covers(self, name: Name) -> Bool {
-  if @words.is_empty() { @shown.has(name) } else { @words.any(word => word.covers(name)) }
+  @lines.has(name) or matches(name, @patterns)
 }
 
 pub spec fn Preview.follows(self, words: [Word]) -> Bool {
@@ -30,7 +36,9 @@ pub spec fn Preview.follows(self, words: [Word]) -> Bool {
 }
 
 // To a client, a name that has no line is the same as one that's unset.
-pub fn Preview.showing(self, name: Name) -> Value? { @shown.get(name) else none }
+pub spec fn Preview.showing(self, name: Name) -> Value? { (try @lines.get(name)).value }
+
+pub fn Preview.shown(self) -> View { Map.of_pairs(@lines.map((name, line) => (name, line.value))) }
 
 pub spec fn Preview.is_current(self, state: State) -> Bool {
   every name: Name {
@@ -63,116 +71,47 @@ pub fn open(state: State, theme: Name, words: [Word]) -> Preview {
   }
 
   claim if succeeds {
-    every name: Name { result.shown.has(name) == is_listed(name, words, state) }
+    every name: Name { result.shown().has(name) == is_listed(name, words, state) }
   }
 
   palette = state.palette(theme)
-  if words.all(word => word is :name(_)) {
-    return Preview { theme, shown: view(state, palette, words), words: [] }
-  }
-
-  distinct = Set.of(words).keys()  // A repeated pattern would look through its names again.
-  Preview { theme, shown: view(state, palette, distinct), words: distinct }
-}
-
-// A name that's covered twice keeps its first place.
-fn view(state: State, palette: Palette, words: [Word]) -> View {
-  claim every name: Name {
-    if is_listed(name, words, state) {
-      result.get(name) == some(state.look_up(palette, name))
-    } else {
-      not result.has(name)
-    }
-  }
-
-  var shown = View()
+  var lines = Lines(), patterns = Map<Prefix, Place>()
   for done, word in words {
-    invariant every name: Name { shown.has(name) == is_listed(name, words[..done], state) }
-    invariant every name, value in shown { value == state.look_up(palette, name) }
-
+    place = u16(done)
     match word {
-      :name(name) => shown[name] = state.look_up(palette, name)
+      :name(name) => lines.get_or_insert(name, Line { place }).is_plain = true
+      :pattern(prefix) if patterns.has(prefix) => {}
       :pattern(prefix) => {
-        names = state.sheet.names_beginning(prefix)
-        spec before = shown
-        for at, name in names {
-          invariant every each: Name {
-            shown.has(each) == (before.has(each) or names[..at].has(each))
-          }
-
-          invariant every each, value in shown { value == state.look_up(palette, each) }
-
-          shown[name] = state.look_up(palette, name)
-        }
+        patterns[prefix] = place
+        add_lines(edit lines, state, prefix, place)
       }
     }
   }
 
-  shown
+  _ = refresh(edit lines, state, palette)
+  Preview { theme, lines, patterns }
 }
 
-// Returns the values that have changed since they were last sent, and then those of any new names.
-fn Preview.patch(self, state: State) -> View {
-  claim succeeds == state.has_palette(@theme)
-  claim if succeeds { @needs(result, state) }
-
-  palette = state.palette(@theme)
-  var patch = View()
-  for name, shown in @shown {
-    invariant every each: Name {
-      if @shown.has(each)
-          and not _rest.has(each)
-          and @showing(each) != state.resolved(@theme, each) {
-        patch.get(each) == some(state.resolved(@theme, each))
-      } else {
-        not patch.has(each)
-      }
-    }
-
-    current = state.look_up(palette, name)
-    if current != shown { patch[name] = current }
+// Adds an unset line for each name that the pattern covers, unless it has a line already.
+fn add_lines(edit lines: Lines, state: State, prefix: Prefix, place: Place) {
+  for name in state.sheet.names_beginning(prefix) {
+    edit line = lines.get_or_insert(name, Line { place })
+    line.place = min(line.place, place)  // A later word may have named it before it existed.
   }
-
-  prove every name: Name { state.look_up(palette, name) == state.resolved(@theme, name) }
-
-  @add_new_names(edit patch, state, palette)
-  patch
 }
 
-// A pattern covers this name and a value has it, but it has no line yet.
-spec fn is_new(name: Name, words: [Word], shown: View, state: State, palette: Palette) -> Bool {
-  not shown.has(name)
-    and words.any(word => word.covers(name))
-    and state.look_up(palette, name) is not none
-}
-
-fn Preview.add_new_names(self, edit patch: View, state: State, palette: Palette) {
-  claim every name: Name {
-    if is_new(name, @words, @shown, state, palette) {
-      patch.get(name) == some(state.look_up(palette, name))
-    } else {
-      patch.get(name) == (old patch).get(name)
+// Gives each line its current value, and returns the positions of those that this changed.
+fn refresh(edit lines: Lines, state: State, palette: Palette) -> List<Size> {
+  var changed = List<Size>()
+  for at in 0..lines.size {
+    current = state.look_up(palette, lines.key_at(at))
+    if current != lines.value_at(at).value {
+      lines.value_at(at).value = current
+      changed.push(at)
     }
   }
 
-  for word in @words {
-    :pattern(prefix) = word else continue
-    names = state.sheet.names_beginning(prefix)
-    spec before = patch
-    for at, name in names {
-      invariant every each: Name {
-        if names[..at].has(each) and is_new(each, [word], @shown, state, palette) {
-          patch.get(each) == some(state.look_up(palette, each))
-        } else {
-          patch.get(each) == before.get(each)
-        }
-      }
-
-      if not @shown.has(name) and state.look_up(palette, name) is some(value) {
-        patch[name] = value
-      }
-    }
-  }
+  changed
 }
 
 // Returns the patch to send, and counts it as sent.
@@ -181,58 +120,50 @@ pub fn Preview.catch_up(edit self, state: State) -> View {
   claim if succeeds { (old self).needs(result, state) and @is_current(state) }
   claim @theme == old @theme and every name: Name { @covers(name) == (old self).covers(name) }
 
-  patch = @patch(state)
+  palette = state.palette(@theme)
+  for prefix, place in @patterns { add_lines(edit @lines, state, prefix, place) }
+  var changed = refresh(edit @lines, state, palette)
 
-  // When names come or go, start afresh. That keeps them in order, and forgets those that are gone.
-  if not @words.is_empty() and patch.any((name, value) => value is none or @showing(name) is none) {
-    @shown = view(state, state.palette(@theme), @words)
-    return in_order(patch, @words)
+  // A name that came after the WATCH belongs where its pattern is.
+  if not @patterns.is_empty() {
+    changed.sort_by(at => (@lines.value_at(at).place, @lines.key_at(at)[..]))
   }
 
-  for name, value in patch {
-    invariant every each: Name {
-      @shown.get(each)
-        == if patch.has(each) and not _rest.has(each) {
-          patch.get(each)
-        } else {
-          (old @shown).get(each)
-        }
-    }
-
-    @shown[name] = value
+  patch: View = Map.of(changed, at => (@lines.key_at(at), @lines.value_at(at).value))
+  if not @patterns.is_empty() {
+    @lines.retain((_, line) => line.is_plain or line.value is not none)
   }
 
   patch
 }
 
-// Sorts by the first word that covers each name, and then by its bytes.
-fn in_order(patch: View, words: [Word]) -> View {
-  claim every name: Name { result.get(name) == patch.get(name) }
-
-  places = patch.map((name, _) => {
-    (words.find_where(word => word.covers(name)) else panic("a patch's names are covered"), name)
-  })
-
-  Map.of(places.sorted(), ((_, name)) => (name, patch[name]))
-}
-
 pub fn Preview.has_news(self, state: State) -> Bool {
   claim result == not (state.has_palette(@theme) and @is_current(state))
 
-  patch = @patch(state) catch _ { return true }  // Its theme is gone.
-  not patch.is_empty()
+  palette = state.palette(@theme) catch _ { return true }  // Its theme is gone.
+  @lines.any((name, line) => line.value != state.look_up(palette, name))
+    or @patterns.any((prefix, _) => @lacks_a_line(state, palette, prefix))
 }
 
-pub fn lines(view: View) -> List<Text> {
+fn Preview.lacks_a_line(self, state: State, palette: Palette, prefix: Prefix) -> Bool {
+  state.sheet.names_beginning(prefix).any(name => {
+    not @lines.has(name) and state.look_up(palette, name) is not none
+  })
+}
+
+pub fn written(view: View) -> List<Text> {
   view.map((name, value) => "{name} {value?.css() else "unset"}")
 }
+
+// Returns the patch that a preview would be sent, and leaves it as it is.
+fn next_patch(take preview: Preview, state: State) -> View { preview.catch_up(state) }
 
 // **Patches.** A preview that can be patched can also be opened afresh. A client that applies the
 // patch to what it was showing has what the fresh one has.
 pub proof fn patched_matches_fresh(preview: Preview, words: [Word], state: State, name: Name) {
   require preview.follows(words)
 
-  claim if preview.patch(state) returns patch {
+  claim if next_patch(preview, state) returns patch {
     open(state, preview.theme, words) returns fresh
       and fresh.showing(name) == (patch.get(name) else preview.showing(name))
   }
@@ -242,6 +173,8 @@ pub proof fn patched_matches_fresh(preview: Preview, words: [Word], state: State
 pub proof fn sends_only_covered(preview: Preview, words: [Word], state: State, name: Name) {
   require not words.any(word => word.covers(name))
 
-  claim if open(state, preview.theme, words) returns fresh { not fresh.shown.has(name) }
-  claim if preview.follows(words) and preview.patch(state) returns patch { not patch.has(name) }
+  claim if open(state, preview.theme, words) returns fresh { not fresh.shown().has(name) }
+  claim if preview.follows(words) and next_patch(preview, state) returns patch {
+    not patch.has(name)
+  }
 }

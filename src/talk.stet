@@ -58,7 +58,7 @@ fn send_news(edit connection: listener.Connection, edit watching: Preview?) {
   }
 
   if not patch.is_empty() {
-    connection.send("{protocol.listing("PATCH", preview.lines(patch))}\n")
+    connection.send("{protocol.listing("PATCH", preview.written(patch))}\n")
   }
 }
 
@@ -89,7 +89,7 @@ fn respond(edit connection: listener.Connection, line: Str, edit watching: Previ
     :watch(theme, words) => {
       fresh = preview.open(database.state(), theme, words)
       watching = fresh
-      protocol.listing("OK", preview.lines(fresh.shown))
+      protocol.listing("OK", preview.written(fresh.shown()))
     }
   }
 }
