@@ -1,4 +1,5 @@
 // These tests run the real main on a simulated network, disk and clock.
+import runtime
 import sim
 import tasks
 import server/scenarios {
@@ -21,6 +22,7 @@ fn receive(connection: Str) -> Text {
   write_bytes(connection, "", 1s).bytes().utf8_lossy().trim_end()
 }
 
+const busy = "ERR busy the server has no room for this connection"
 const unsaved = "ERR unsaved the edit wasn't saved"
 const unsure = "ERR unsure the edit may or may not have been saved"
 
@@ -248,6 +250,21 @@ test "an edit that can't be saved isn't seen" {
 
     set_disk_fault(:ok)
     expect send("ann", "COLOR ink #111") == "OK"
+  })
+}
+
+test "an edit that the store has no memory for is `busy`, and those behind it aren't made" {
+  with_server(() => {
+    expect send("ann", "SIZE gap 8px") == "OK"
+    runtime.simulate_memory_shortage(true)
+    reply = write_bytes("ann", "COLOR ink #111\nREMOVE gap\n", 10s)
+    expect reply.bytes() == "{busy}\n"
+    expect reply.is_closed()
+
+    runtime.simulate_memory_shortage(false)
+    expect send("bo", "THEME dark base") == "OK"
+    restart(each(Stop.all))
+    expect send("cy", "SHOW dark") == "OK 1\ngap 8px base 8px"
   })
 }
 

@@ -3,18 +3,29 @@ import exec
 import net
 import server/listener { Connection }
 
-pub fn with_server<E>(port: net.Port, variables: List<exec.EnvVar>, scenario: fn() fails E) {
+pub fn memory(limit: Setting) -> exec.EnvVar { exec.EnvVar { name: "STET_MEMORY", value: limit } }
+
+pub fn with_server<R, E>(
+  port: net.Port,
+  variables: List<exec.EnvVar>,
+  scenario: fn() -> R fails E,
+) -> R {
   program = Env.get("PROGRAM") else panic("PROGRAM isn't set")
   command = exec.any_program(program, ["--listen", "127.0.0.1:{port}"])
   start = exec.Start { output: :pipe, error: :inherit, settings: variables }
   :started(server) = exec.start(command, start) else panic("the server didn't start")
   if Exec.stream(server, :output)?.next() is none { panic("the server didn't start") }
 
-  scenario()
+  outcome = scenario()
   if exec.stop(server, :term, 20s) is not :exited(0) { panic("the server didn't stop cleanly") }
+  outcome
 }
 
-pub fn with_clients<E>(port: net.Port, count: Size, scenario: fn(edit List<Connection>) fails E) {
+pub fn with_clients<R, E>(
+  port: net.Port,
+  count: Size,
+  scenario: fn(edit List<Connection>) -> R fails E,
+) -> R {
   sockets = List.filled_by(count, _ => net.connect("127.0.0.1", port))
   var clients = sockets.map(socket => listener.wrap_outgoing(socket.id(), 60s))
   scenario(edit clients)

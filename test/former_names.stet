@@ -1,9 +1,8 @@
 // Gives every value as many former names as it may have, while a preview watches them by a pattern.
-import exec
 import net
 import settings
 import server/listener
-import ./client { ask, expect_line, with_server }
+import ./client { ask, expect_line, memory, with_server }
 
 fn suffix(round: Int) -> Text {
   if round == 0 { "" } else { round.zero_pad(2) }
@@ -40,6 +39,6 @@ fn watch_the_most_names(port: net.Port) {
 
 fn main() {
   port = settings.port("PORT") else panic("PORT isn't set")
-  little_memory = exec.EnvVar { name: "STET_MEMORY", value: "256M" }
+  little_memory = memory("256M")
   with_server(port, [little_memory], () => watch_the_most_names(port))
 }

@@ -1,12 +1,11 @@
 // Runs the built server over real sockets, with every quota full, and then restarts it, also with
 // little memory. It starts in an empty folder, with the program's path in PROGRAM and a free port
 // in PORT.
-import exec
 import net
 import settings
 import tasks
 import server/listener { Connection }
-import ./client { apply, ask, expect_line, read_line, with_server }
+import ./client { apply, ask, expect_line, memory, read_line, with_server }
 
 const token_count = 5_000
 const preview_count = 100
@@ -214,7 +213,7 @@ fn main() {
     watch_everything(edit preview, "t99", "#123456")
   })
 
-  little_memory = exec.EnvVar { name: "STET_MEMORY", value: "256M" }
+  little_memory = memory("256M")
   with_server(port, [little_memory], () => edit_among_listings(port))
   with_server(port, [little_memory], () => fill_with_previews(port))
   with_server(port, [little_memory], () => combine_themes(port))
