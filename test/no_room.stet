@@ -1,6 +1,8 @@
 // Edits a site that the server has too little memory for.
 import net
+import random
 import settings
+import tasks
 import server/listener { Connection }
 import ./client { ask, expect_line, memory, read_line, with_clients, with_server }
 
@@ -50,7 +52,38 @@ fn edit_alone(port: net.Port) {
   }))
 }
 
+const editor_count = 16
+const edit_count = 120
+
+// Each edit sets a different value. Spaces make some so long that there may be no room to read
+// them.
+fn edit_in_a_crowd(port: net.Port, limit: Setting, size: Str) -> List<Bool> {
+  var rng = random.new(1)
+  lengths = List.filled_by(edit_count, _ => 512 << rng.below(11))
+  made = with_server(port, [memory(limit)], () => {
+    tasks.map_index(edit_count, max_tasks: editor_count, i => {
+      try_edit(port, "SET base s{i} {size}".pad_end(lengths[i]))
+    })
+  })
+
+  with_server(port, [memory("256M")], () => with_clients(port, 1, clients => {
+    names = List.filled_by(edit_count, i => "s{i}")
+    ask(edit clients[0], "WATCH base {names.join(" ")}", "OK {edit_count}")
+    for i, name in names {
+      has_size = read_line(edit clients[0]) == "{name} {size}"
+      if has_size != made[i] { panic("{name} isn't as its edit's reply said") }
+    }
+  }))
+
+  made
+}
+
 fn main() {
   port = settings.port("PORT") else panic("PORT isn't set")
   edit_alone(port)
+
+  made = edit_in_a_crowd(port, "56M", "4px")
+    + edit_in_a_crowd(port, "64M", "5px")
+    + edit_in_a_crowd(port, "96M", "6px")
+  if not made.has(true) or not made.has(false) { panic("some edits should fit, and some not") }
 }
