@@ -10,7 +10,7 @@ None.
 4. Renaming a value changes no resolved result.
 5. A patched preview always matches one that's freshly connected. So a pattern also covers names that come after the `WATCH`, and a running preview's `WATCH` is never `full` when it's sent afresh.
 6. A preview is sent only the names that one of its words covers, and only when their values really changed.
-7. An edit that was confirmed is never lost, and one that was answered `unsaved` is never made.
+7. An edit that was confirmed is never lost, and one that was answered `unsaved` or `busy` is never made.
 8. A step leaves alone what it doesn't name. So a pair stays until it's unpaired.
 9. A name, whether current or former, belongs to one value at most.
 10. A reply is sent before the connection's next request begins. So a crash leaves a client in doubt about one edit at most.

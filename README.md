@@ -116,7 +116,7 @@ A pattern also covers names that come later, so a patch can have a name that the
 | `syntax`, `missing`, `exists`, `used` | The line is malformed, or what it names doesn't exist, already exists or is still needed |
 | `full` | It's over a quota |
 | `unsaved`, `unsure` | The server couldn't save it. After `unsure`, or no reply, look before you send it again. An edit that got no reply may still be saving, and so not show until a later edit is confirmed |
-| `unknown`, `long`, `busy` | It isn't a command, the line is over 512 KB, or the server has no room. The connection is then closed |
+| `unknown`, `long`, `busy` | It isn't a command, the line is over 512 KB, or the server has no room. An edit with one of these answers isn't made, and the connection is then closed |
 
 The quotas are 5,000 values, 100 themes, 8 parents for a theme, 20,000 overrides and 5,000 pairs, 64 bytes in a name, 16 former names for a value, 16 blends and scales in an expression and 1,000 steps in an edit. A `WATCH` can have 5,000 words after the theme, and its patterns can cover any number of names.
 
@@ -124,7 +124,9 @@ Each edit resolves every theme again, and other clients wait for that. It took 2
 
 When 5,000 values changed, each preview of them took about 3 ms with plain names, and 6 ms with one pattern. With 5,000 patterns it took 10 ms, or 70 ms if a name also came or went. Patterns that overlap each take their own time. The worst that was tried is 58 that all covered the same 85,000 names, which took about 4 s.
 
-The server takes one connection for each 2 MB of memory, which is the machine's unless `STET_MEMORY` says otherwise. Give it 1 GB if every quota may be full. With less, a full house of the largest previews can leave no room for an edit, whose connection is then reset. A preview can also outgrow its share, by having thousands of long patterns (1.6 MB) or by growing past 5,000 names (28 MB at 85,000). If there are too many of those, some connections are reset.
+The server takes one connection for each 2 MB of memory, which is the machine's unless `STET_MEMORY` says otherwise. Give it 1 GB if every quota may be full. A preview can outgrow its share, by having thousands of long patterns (1.6 MB) or by growing past 5,000 names (28 MB at 85,000). If there are too many of those, some connections are reset.
+
+**Too little memory can stop every edit,** even one that would shrink the site, since each needs room for a second copy of all the results. With 64 MB, the server accepts 5,000 plain sizes and 100 themes, and then answers every edit `busy`. Nothing is lost, so restart it with more: 256 MB for a site like that, or 1 GB for any.
 
 ## What's proved
 The proofs say what's true if an edit is accepted, and not that it will be. They don't cover running out of memory, reading a request, or writing and sending a reply or a patch. They assume that the store works, and that the data folder was only ever written by this server, or was converted correctly from the one before.
@@ -157,7 +159,7 @@ Of a blend:
 - The order of the lines in a reply to `WATCH` or a patch, and that a `WATCH` is only `full` when it has over 5,000 words.
 - The arithmetic: that the contrast ratio is WCAG's, a scale's result, and a blend's exact value. The proofs use the same functions as the code for these.
 - All that happens on a connection: reading a request, handing it to the proved code, waking a preview after an edit, writing results as text, and sending the reply or a patch without delay.
-- That a refused edit changes nothing, that a confirmed one survives crashes and power failures, and that one answered `unsaved` never turns up. These run the real server on a simulated disk and network.
+- That a refused edit changes nothing, that a confirmed one survives crashes and power failures, and that one answered `unsaved` or `busy` never turns up. These run the real server on a simulated disk and network.
 - That a data folder from before themes had several parents is converted correctly. test/one-parent-data/ is one that the older server wrote.
 - That editors and previews can act at once, and that connections are closed at their time limits and no sooner.
 - The quotas, and that a server with little memory makes listings wait and turns extra connections away. test/run.stet runs the built server on the largest site, and test/former_names.stet on one with the most names.

@@ -1,10 +1,12 @@
 // Handles one connection. An edit is confirmed, and seen by others, only once it's on disk.
 import error
 import net
+import tasks
 import server/listener
 import server/rules
+import ./memory { busy_if_stopped }
 import ./preview { Preview }
-import ./protocol
+import ./protocol { Request, Step }
 import ./queries
 import ./refusal { Refusal }
 import ./state { database }
@@ -28,24 +30,12 @@ pub fn handle_connection(edit connection: listener.Connection) {
     // learn that a client has gone, which stops the edits that it sent ahead.
     connection.flush()
     connection.mark_idle()  // A shutdown doesn't wait for a connection that is between requests.
-    line = read_line_or_news(edit connection, watching)?.utf8_lossy() else continue
-    if line.is_blank() { continue }
+    answer_next_request(edit connection, edit watching) catch Refusal(refusal) {
+      connection.send("{refusal.line()}\n")
 
-    reply = respond(edit connection, line, edit watching) catch e {
-      match e {
-        // The client may be speaking another protocol, so its later lines mustn't run as commands.
-        Refusal(refusal) if refusal.reason is :unknown =>
-          return connection.send("{refusal.line()}\n")
-        Refusal(refusal) => refusal.line()
-        error.Error(failure) => {
-          Log.line("can't save an edit: {failure}")
-          unsaved_reply(failure)
-        }
-        listener.EndReason(reason) => fail reason
-      }
+      // The client may be speaking another protocol, so its later lines mustn't run as commands.
+      if refusal.reason is :unknown { return }
     }
-
-    connection.send("{reply}\n")
   }
 }
 
@@ -75,15 +65,19 @@ fn read_line_or_news(edit connection: listener.Connection, watching: Preview?) -
   connection.read_line_or(max_line_size, news.key, () => news.is_due())
 }
 
-fn respond(edit connection: listener.Connection, line: Str, edit watching: Preview?) -> Text {
-  match protocol.parse(line) {
-    :change(steps) => {
-      database.change(rules.no_caller(), (state, _) => state.apply(steps))
-      "OK"
-    }
+fn read_request(edit connection: listener.Connection, watching: Preview?) -> Request? {
+  line = try read_line_or_news(edit connection, watching)?.utf8_lossy()
+  if line.is_blank() { none } else { protocol.parse(line) }
+}
+
+fn answer_next_request(edit connection: listener.Connection, edit watching: Preview?) {
+  socket = connection.socket
+  request = busy_if_stopped(socket, () => read_request(edit connection, watching)) else return
+  reply = match request {
+    :change(steps) => save(steps)
     :query(query) => {
-      memory = queries.memory_for(database.state(), query)
-      connection.reserve_memory(memory)  // A listing can take far more than a connection's share.
+      size = queries.memory_for(database.state(), query)
+      connection.reserve_memory(size)  // A listing can take far more than a connection's share.
       queries.run(database.state(), query)
     }
     :watch(theme, words) => {
@@ -92,16 +86,40 @@ fn respond(edit connection: listener.Connection, line: Str, edit watching: Previ
       protocol.listing("OK", preview.written(fresh.shown()))
     }
   }
+
+  connection.send("{reply}\n")
 }
 
-fn unsaved_reply(failure: error.Error) -> Text {
-  if failure.had_no_effect() { return "ERR unsaved the edit wasn't saved" }
-  "ERR unsure the edit may or may not have been saved"
+const unsure = "ERR unsure the edit may or may not have been saved"
+
+// Returns the reply. The edit is isolated, so that running out of memory doesn't stop this task
+// too.
+fn save(steps: [Step]) -> Text {
+  tasks.isolated(
+    () => database.change(rules.no_caller(), (state, _) => state.apply(steps))
+  ) catch e {
+    match e {
+      Refusal(refusal) => fail refusal
+      error.Error(failure) => {
+        Log.line("can't save an edit: {failure}")
+        if not failure.had_no_effect() { return unsure }
+        if failure.cause is :no_memory { fail listener.EndReason.full }
+        return "ERR unsaved the edit wasn't saved"
+      }
+      tasks.StopReport(stop) => {
+        if stop.reason is not :memory { fail listener.EndReason.aborted }
+        if stop.had_side_effect { return unsure }
+        fail listener.EndReason.full
+      }
+    }
+  }
+
+  "OK"
 }
 
 pub fn send_goodbye(socket: net.Conn, reason: listener.EndReason) {
   match reason {
-    :full => _ = Net.write(socket, "ERR busy the server has no room for this connection\n")
+    :full => memory.say_busy(socket)
     :too_long => _ = Net.write(socket, "ERR long a line can have {max_line_size} bytes\n")
     :draining | :idle | :stopped(_) | :closed | :aborted => {}
   }

@@ -53,7 +53,7 @@ fn edit_alone(port: net.Port) {
 }
 
 const editor_count = 16
-const edit_count = 120
+const edit_count = 64
 
 // Each edit sets a different value. Spaces make some so long that there may be no room to read
 // them.
@@ -85,5 +85,6 @@ fn main() {
   made = edit_in_a_crowd(port, "56M", "4px")
     + edit_in_a_crowd(port, "64M", "5px")
     + edit_in_a_crowd(port, "96M", "6px")
+    + edit_in_a_crowd(port, "160M", "7px")
   if not made.has(true) or not made.has(false) { panic("some edits should fit, and some not") }
 }
