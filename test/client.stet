@@ -33,6 +33,18 @@ pub fn with_clients<R, E>(
 
 pub fn read_line(edit client: Connection) -> Text { client.read_line(1 << 20).utf8_lossy() }
 
+// Returns a whole reply or patch, with its line endings.
+pub fn read_message(edit client: Connection) -> Text {
+  heading = read_line(edit client)
+  ["OK" | "PATCH", count] = heading.words().list() else return "{heading}\n"
+  var message = "{heading}\n"
+  for _ in 0..(count.to_int() else panic("a heading has a count")) {
+    message.add("{read_line(edit client)}\n")
+  }
+
+  message
+}
+
 pub fn expect_line(edit client: Connection, expected: Str) {
   line = read_line(edit client)
   if line != expected { panic("expected {expected}, but got {line}") }

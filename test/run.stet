@@ -2,10 +2,13 @@
 // little memory. It starts in an empty folder, with the program's path in PROGRAM and a free port
 // in PORT.
 import net
+import random
 import settings
 import tasks
 import server/listener { Connection }
-import ./client { apply, ask, expect_line, memory, read_line, with_server }
+import ./client {
+  apply, ask, expect_line, memory, expect_text, read_line, read_message, with_clients, with_server,
+}
 
 const token_count = 5_000
 const preview_count = 100
@@ -180,6 +183,24 @@ fn edit_among_listings(port: net.Port) {
   })
 }
 
+// Each client asks for every listing in some order, and may close its sending side. It has to get
+// the same replies as a client that's alone.
+fn pipe_in_a_crowd(edit clients: [Connection]) {
+  requests = ["SHOW t99", "ORDER t99", "CLASHES t99", "THEMES", "PAIRS", "FORMER"]
+  replies = requests.map(request => {
+    clients[0].send("{request}\n")
+    read_message(edit clients[0])
+  })
+
+  tasks.each(edit clients, (index, client) => {
+    var rng = random.new(index), order = List.filled_by(requests.size, i => i)
+    rng.shuffle(edit order)
+    for i in order { client.send("{requests[i]}\n") }
+    if rng.below(3) > 0 { Net.shutdown(client.socket) }
+    for i in order { expect_text(edit client, replies[i]) }
+  })
+}
+
 const max_connections = 128  // Each is allowed 1 MB, out of half of the memory.
 
 fn fill_with_previews(port: net.Port) {
@@ -218,4 +239,11 @@ fn main() {
   with_server(port, [little_memory], () => fill_with_previews(port))
   with_server(port, [little_memory], () => combine_themes(port))
   with_server(port, [little_memory], () => watch_by_patterns(port))
+  for limit in [little_memory, memory("160M")] {
+    with_server(
+      port,
+      [limit],
+      () => with_clients(port, reader_count, clients => pipe_in_a_crowd(edit clients)),
+    )
+  }
 }
