@@ -48,4 +48,5 @@ None.
 - A clash between two branches' overrides is never an error, and is listed even if their definitions are the same.
 - A last line that has no line ending is dropped with no reply, since it may have been cut off.
 - A connection is closed after an hour's silence unless it's watching, if a line takes over 30 seconds to arrive, or if it reads nothing that it's sent for a minute.
-- When memory is short, a listing waits its turn, and is answered `busy` if none comes. A client that stops reading a large reply then has only a few seconds.
+- A large listing waits its turn, whether or not its client has closed its sending side. It's answered `busy` if there's still no room for it 30 seconds into its turn, or if the server shuts down first.
+- While unread listings could already fill a 32nd of the memory, a client that stops reading another large one has only 4 seconds.

@@ -923,6 +923,18 @@ test "a preview that reads nothing for a minute is closed, and no sooner" {
   })
 }
 
+test "a client has that minute to read a large listing too, if there aren't many others" {
+  with_site(() => {
+    _ = add_long_names()
+    set_disk_fault(:slow(2s))  // The edit holds the listings back until the client stops reading.
+    expect write_bytes("slow", "SET base gap 9px\n{"SHOW dark\n".repeat(5)}", 100ms).bytes() == ""
+
+    pause = each(55s, 65s)
+    wait(pause)
+    expect is_closed("slow") == (pause > 1m)
+  })
+}
+
 // ## Against the model
 
 // A preview's connection, and the model as it was when that was last up to date.

@@ -13,9 +13,8 @@ const max_other_line_size = 200
 // What one override can add to CLASHES: its theme's name, and half of its value's.
 const max_clash_size = 100
 
-// The most memory that it takes to build the reply, which is copied as it's sorted and joined.
-pub fn memory_for(state: State, query: Query) -> Int {
-  max_reply_size = match query {
+pub fn max_reply_size(state: State, query: Query) -> Size {
+  match query {
     :show(_) => state.sheet.tokens.size() * max_show_line_size
     :order(_) => state.sheet.themes.size * max_other_line_size
     :clashes(_) => state.sheet.override_count() * max_clash_size
@@ -23,8 +22,6 @@ pub fn memory_for(state: State, query: Query) -> Int {
     :pairs => state.sheet.pairs.size() * max_other_line_size
     :former_names => state.sheet.ids.size() * max_other_line_size
   }
-
-  4 * max_reply_size
 }
 
 // Returns the reply.

@@ -73,21 +73,18 @@ fn read_request(edit connection: listener.Connection, watching: Preview?) -> Req
 fn answer_next_request(edit connection: listener.Connection, edit watching: Preview?) {
   socket = connection.socket
   request = busy_if_stopped(socket, () => read_request(edit connection, watching)) else return
-  reply = match request {
-    :change(steps) => save(steps)
+  match request {
+    :change(steps) => connection.send("{save(steps)}\n")
     :query(query) => {
-      size = queries.memory_for(database.state(), query)
-      connection.reserve_memory(size)  // A listing can take far more than a connection's share.
-      queries.run(database.state(), query)
+      max_size = queries.max_reply_size(database.state(), query)
+      memory.send_listing(edit connection, max_size, () => queries.run(database.state(), query))
     }
     :watch(theme, words) => {
       fresh = preview.open(database.state(), theme, words)
       watching = fresh
-      protocol.listing("OK", preview.written(fresh.shown()))
+      connection.send("{protocol.listing("OK", preview.written(fresh.shown()))}\n")
     }
   }
-
-  connection.send("{reply}\n")
 }
 
 const unsure = "ERR unsure the edit may or may not have been saved"
