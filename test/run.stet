@@ -9,54 +9,11 @@ import server/listener { Connection }
 import ./client {
   apply, ask, expect_line, memory, expect_text, read_line, read_message, with_clients, with_server,
 }
+import ./largest_site { build_site, expect_chain, name, token_count, watch_everything }
 
-const token_count = 5_000
 const preview_count = 100
 
 // ## The largest site
-
-fn name(index: Int) -> Text { "c{index}".pad_end(64, '_') }
-
-// The longest expression. It comes to the same color as the token before.
-fn formula(index: Int) -> Text {
-  var text = name(index - 1)
-  for back in 2..18 { text = "blend({text},{name(max(index - back, 0))},50%)" }
-  text
-}
-
-// The last token is the background, and the rest are one chain of text colors.
-fn build_site(edit editor: Connection) {
-  chain = List.filled_by(token_count - 2, i => i + 1)
-  ask(edit editor, "COLOR {name(0)} #000; COLOR paper #fff", "OK")
-  apply(edit editor, chain.map(i => "COLOR {name(i)} {formula(i)}"))
-  ask(edit editor, "SIZE extra 1px", "ERR full there can be 5000 values")
-
-  apply(edit editor, List.filled_by(token_count - 1, i => "PAIR {name(i)} paper"))
-  ask(edit editor, "PAIR paper {name(0)}", "OK")
-  ask(edit editor, "PAIR paper {name(1)}", "ERR full there can be 5000 pairs")
-
-  ask(edit editor, "THEME t1 base; THEME t2 t1; THEME t3 t2; THEME t4 t3; THEME t5 t4", "OK")
-  for theme in 1..=4 {
-    apply(edit editor, chain.map(i => "SET t{theme} {name(i)} {formula(i)}"))
-  }
-
-  apply(edit editor, List.filled_by(8, i => "SET t5 {name(i + 1)} {formula(i + 1)}"))
-  ask(edit editor, "SET t5 paper #fff", "ERR full there can be 20000 overrides")
-
-  apply(edit editor, List.filled_by(94, i => "THEME t{i + 6} t{i + 5}"))
-  ask(edit editor, "THEME extra base", "ERR full there can be 100 themes")
-}
-
-fn expect_chain(edit preview: Connection, color: Str) {
-  for i in 0..token_count - 1 { expect_line(edit preview, "{name(i)} {color}") }
-}
-
-fn watch_everything(edit preview: Connection, theme: Str, color: Str) {
-  names = List.filled_by(token_count - 1, name).join(" ")
-  ask(edit preview, "WATCH {theme} paper {names}", "OK {token_count}")
-  expect_line(edit preview, "paper #ffffff")
-  expect_chain(edit preview, color)
-}
 
 fn edit_under_load(port: net.Port) {
   var sockets = List<net.Conn>()
