@@ -1,43 +1,8 @@
-// Fills a server that has the 1 GB that README.md asks for, and has some clients stop reading.
-import net
+// Has some or all of a full house of the largest previews stop reading their patches.
 import settings
-import sockets { Sockets }
 import server/listener { Connection }
-import ./client { ask, expect_text, listing, memory, with_clients, with_server }
-import ./largest_site { build_site, name, token_count }
-
-const preview_count = 510
-const chain = List.filled_by(token_count - 1, name)
-
-fn chain_lines(color: Str) -> List<Text> { chain.map(each => "{each} {color}") }
-
-fn theme_of(index: Int) -> Text {
-  if index % 100 == 0 { "base" } else { "t{index % 100}" }
-}
-
-// Otherwise the system may grow the buffer to hold all that a stalled client is sent.
-fn fix_buffer_size(client: Connection) {
-  if Sockets.set_option(client.socket, :receive_buffer, :number(64 << 10)) is not :done {
-    panic("a buffer's size can't be set")
-  }
-}
-
-fn with_full_house<E>(port: net.Port, scenario: fn(edit Connection, edit [Connection]) fails E) {
-  with_server(port, [memory("1G")], () => with_clients(port, 1 + preview_count, clients => {
-    for client in clients { fix_buffer_size(client) }
-    ask(edit clients[0], "SET base {name(0)} #000", "OK")
-    scenario(edit clients[0], edit clients[1..])
-  }))
-}
-
-fn expect_patches(edit editor: Connection, edit readers: [Connection], edit_count: Size) {
-  for number in 1..=edit_count {
-    color = "#{number.zero_pad(6)}"
-    ask(edit editor, "SET base {name(0)} {color}", "OK")
-    patch = listing("PATCH", chain_lines(color))
-    for edit reader in readers { expect_text(edit reader, patch) }
-  }
-}
+import ./client { expect_text, listing }
+import ./full_house { chain, chain_lines, expect_patches, preview_count, save_site, theme_of, with_full_house }
 
 fn stall_on_patches(edit editor: Connection, edit previews: [Connection], stalled_count: Size) {
   reply = listing("OK", chain_lines("#000000") + ["paper #ffffff"])
@@ -51,11 +16,7 @@ fn stall_on_patches(edit editor: Connection, edit previews: [Connection], stalle
 
 fn main() {
   port = settings.port("PORT") else panic("PORT isn't set")
-  with_server(
-    port,
-    [memory("1G")],
-    () => with_clients(port, 1, clients => build_site(edit clients[0])),
-  )
+  save_site(port)
   for count in [200, preview_count] {
     with_full_house(port, (editor, previews) => stall_on_patches(edit editor, edit previews, count))
   }

@@ -1,0 +1,45 @@
+// Fills a server that has the largest site, and the 1 GB that README.md asks for.
+import net
+import sockets { Sockets }
+import server/listener { Connection }
+import ./client { ask, expect_text, listing, memory, with_clients, with_server }
+import ./largest_site { build_site, name, token_count }
+
+pub const preview_count = 510
+pub const chain = List.filled_by(token_count - 1, name)
+
+pub fn chain_lines(color: Str) -> List<Text> { chain.map(each => "{each} {color}") }
+
+pub fn theme_of(index: Int) -> Text {
+  if index % 100 == 0 { "base" } else { "t{index % 100}" }
+}
+
+// Otherwise the system may grow the buffer to hold all that a stalled client is sent.
+fn fix_buffer_size(client: Connection) {
+  if Sockets.set_option(client.socket, :receive_buffer, :number(64 << 10)) is not :done {
+    panic("a buffer's size can't be set")
+  }
+}
+
+pub fn with_full_house<E>(port: net.Port, scenario: fn(edit Connection, edit [Connection]) fails E) {
+  with_server(port, [memory("1G")], () => with_clients(port, 1 + preview_count, clients => {
+    for client in clients { fix_buffer_size(client) }
+    ask(edit clients[0], "SET base {name(0)} #000", "OK")
+    scenario(edit clients[0], edit clients[1..])
+  }))
+}
+
+pub fn expect_patches(edit editor: Connection, edit readers: [Connection], edit_count: Size) {
+  for number in 1..=edit_count {
+    color = "#{number.zero_pad(6)}"
+    ask(edit editor, "SET base {name(0)} {color}", "OK")
+    patch = listing("PATCH", chain_lines(color))
+    for edit reader in readers { expect_text(edit reader, patch) }
+  }
+}
+
+pub fn save_site(port: net.Port) {
+  with_server(port, [memory("1G")], () => {
+    with_clients(port, 1, clients => build_site(edit clients[0]))
+  })
+}
