@@ -18,6 +18,7 @@ None.
 12. No theme descends from itself, even between two steps of an edit.
 13. A pattern gives the same reply as writing out its names, current and former, sorted by their bytes.
 14. A watch with only plain names pays nothing for patterns.
+15. With the memory that README.md asks for, a client that stops reading costs no other client its connection.
 
 ## Other rules
 - Contrast is WCAG 2's ratio, and each pair says the ratio that it needs.
@@ -49,4 +50,4 @@ None.
 - A last line that has no line ending is dropped with no reply, since it may have been cut off.
 - A connection is closed after an hour's silence unless it's watching, if a line takes over 30 seconds to arrive, or if it reads nothing that it's sent for a minute.
 - A large listing waits its turn, whether or not its client has closed its sending side. It's answered `busy` if there's still no room for it 30 seconds into its turn, or if the server shuts down first.
-- While unread listings could already fill a 32nd of the memory, a client that stops reading another large one has only 4 seconds.
+- While large replies that haven't been read could fill a 32nd of the memory, a client that stops reading another large listing has only 4 seconds. A cycle of over 64 KB is then cut to its first names and `...`.

@@ -122,9 +122,11 @@ The quotas are 5,000 values, 100 themes, 8 parents for a theme, 20,000 overrides
 
 Each edit resolves every theme again, and other clients wait for that. It took 2 ms with 500 values in 10 themes, and 100 ms once 500 previews each watched 200 of them. With every quota full, it took 0.6 to 2.5 s before any previews, depending on the machine and on how long the themes' names were. Giving each of 100 themes eight parents added about 10 ms.
 
-When 5,000 values changed, each preview of them took about 3 ms with plain names, and 6 ms with one pattern. With 5,000 patterns it took 10 ms, or 70 ms if a name also came or went. Patterns that overlap each take their own time. The worst that was tried is 58 that all covered the same 85,000 names, which took about 4 s.
+When 5,000 values changed, each preview of them took about 2 ms with plain names, even with a pattern among them. It took 3 ms with one pattern for them all, and 8 ms with 5,000 patterns. Patterns that overlap each take their own time. The worst that was tried is 59 that all covered the same 85,000 names, which took under 2 s for the `WATCH` and for each patch.
 
-The server takes one connection for each 2 MB of memory, which is the machine's unless `STET_MEMORY` says otherwise. Give it 1 GB if every quota may be full. A preview can outgrow its share, by having thousands of long patterns (1.6 MB) or by growing past 5,000 names (28 MB at 85,000). If there are too many of those, some connections are reset.
+The server takes one connection for each 2 MB of memory, which is the machine's unless `STET_MEMORY` says otherwise. Give it 1 GB if every quota may be full. That's enough for every connection to be a preview of 5,000 names, however many of them stop reading.
+
+Larger previews need more. Count each one's names and its patterns, and **add 1 MB for every 1,000 past 5,000.** So add 80 MB for each preview of 85,000 names, and 5 MB for each that has 5,000 names and as many patterns. Those hold only 12 MB and 1.4 MB themselves, but more memory also lets in more connections. Without it, edits may be answered `busy` and previews dropped.
 
 **Too little memory can stop every edit,** even one that would shrink the site, since each needs room for a second copy of all the results. With 64 MB, the server accepts 5,000 plain sizes and 100 themes, and then answers every edit `busy`. Nothing is lost, so restart it with more: 256 MB for a site like that, or 1 GB for any.
 

@@ -31,38 +31,56 @@ pub fn busy_if_stopped<R, E>(socket: net.ConnId, work: fn() -> R fails E) -> R {
   outcome
 }
 
-// ## Listings
+// ## Large replies
+// One is held until its client has read it, so together they get only a part of the memory. The
+// listener's `reserve_memory` won't do. It refuses a client that has closed its sending side, and
+// lets replies take the room that edits and previews need.
 
-const max_small_size = 64 << 10  // A listing of this size fits in its connection's share.
-const crowded_write_timeout = 4s
+const max_small_size = 64 << 10  // A reply of this size fits in its connection's share.
+const slot_size = 8 << 20        // About the size of the largest listings.
+const hurried_write_timeout = 4s
 const max_wait_for_room = 30s
 
-// A large listing is held until its client has read it, so together they get a fixed part of the
-// memory. The first few have the usual time to be read. The rest wait in line and have less, so
-// that the line keeps moving.
-//
-// The listener's `reserve_memory` won't do. It refuses a client that has closed its sending side,
-// and lets listings take the room that edits and previews need.
+fn limit() -> Size { runtime.read(:memory_limit) else Size.largest() }
+
+// Calls `send` and returns true, unless that would leave too many large replies unread.
+fn send_if_room<E>(size: Size, send: fn() fails E) -> Bool {
+  slots.run_when_free_by_size("large replies", size, limit() / 32, 0s, send) is not none
+}
+
+// A cycle can have thousands of names. If it waited its turn, it would hold their memory meanwhile.
+pub fn send_refusal(edit connection: listener.Connection, take refusal: Refusal) {
+  size = refusal.detail.size
+  if size > max_small_size {
+    if send_if_room(2 * size, () => connection.send("{refusal.line()}\n")) { return }
+    refusal.detail = "{refusal.detail.first_bytes(1_000).cut_last('>').0}> ..."
+  }
+
+  connection.send("{refusal.line()}\n")
+}
+
 pub fn send_listing(
   edit connection: listener.Connection,
   max_size: Size,
   build: concurrent fn() -> Text fails Refusal,
 ) {
   if max_size <= max_small_size { return connection.send("{build()}\n") }
+  if send_if_room(max_size, () => connection.send(build_when_room(build))) { return }
 
-  limit = runtime.read(:memory_limit) else Size.largest()
-  sent = slots.run_when_free_by_size("first listings", max_size, limit / 32, 0s, () => {
-    connection.send(build_when_room(build))
-  })
-
-  if sent is not none { return }
-
-  slots.run_when_free_by_size("other listings", max_size, limit / 8, forever, () => {
+  // The rest wait in line. Their clients have less time to read, so that the line keeps moving.
+  slots.run_when_free("hurried listings", () => hurried_slots(), forever, () => {
     reply = build_when_room(build)
-    connection.write_timeout = crowded_write_timeout
+    connection.write_timeout = hurried_write_timeout
     connection.send(reply)
     connection.write_timeout = none
   }) else fail listener.EndReason.full
+}
+
+// There are fewer once half of the memory is used, since a large edit has no room at two thirds.
+fn hurried_slots() -> Size {
+  is_short = runtime.read(:memory) is some(used) and used > limit() / 2
+  room = if is_short { limit() / 32 } else { limit() / 8 }
+  room.ceil_div(slot_size)
 }
 
 // A server that has less memory than its site needs may have no room until another listing is read.

@@ -469,22 +469,27 @@ pub fn random_words() -> List<Text> {
 // A preview, and the model as it was when its client was last up to date.
 type Client { preview: Preview, words: List<Text>, seen: Model }
 
+fn all_lines(shown: Preview) -> List<Text> { List.filled_by(shown.size(), at => shown.line(at)) }
+
 fn connect(state: State, model: Model, theme: Text) -> Client {
   words = random_words()
   :watch(name, parsed) =
     protocol.parse("WATCH {theme} {words.join(" ")}") else panic("it's a watch")
   fresh = preview.open(state, name, parsed)
-  expect preview.written(fresh.shown()) == model.view(theme, words)
+  expect all_lines(fresh) == model.view(theme, words)
   Client { preview: fresh, words, seen: model }
 }
 
 fn Client.catch_up(edit self, state: State, model: Model) {
   changed = model.patch(@seen, @preview.theme, @words)
   expect @preview.has_news(state) == not changed.is_empty()
-  expect preview.written(@preview.catch_up(state)) == changed
+  patch = @preview.catch_up(state)
+  expect patch.map(at => @preview.line(at)) == changed
 
-  // It keeps no name that's gone, however many come and go.
-  expect preview.written(@preview.shown()).sorted() == model.view(@preview.theme, @words).sorted()
+  // It keeps no name that's gone past its next patch, however many come and go.
+  var next = copy @preview
+  expect next.catch_up(state).is_empty()
+  expect all_lines(next).sorted() == model.view(@preview.theme, @words).sorted()
   @seen = model
 }
 

@@ -3,17 +3,19 @@
 import ./name { Name, Prefix }
 import ./palette { Palette }
 import ./protocol { Word }
+import ./refusal { Refusal }
 import ./state { State }
 import ./value { Value }
 
-// Some names with their values. A name that no token has is none, and may get a value later.
-pub type View = Map<Name, Value?>
+// The positions of the lines to send, which hold until the preview next catches up. A copy of the
+// lines would double what a preview holds while its client isn't reading.
+pub type Patch = List<Size>
 
 // A word's position in the WATCH.
 type Place = u16
 
 data Line {
-  value: Value? = none,
+  value: Value? = none,    // A name that no token has is unset, and may get a value later.
   place: Place,            // Of the first word that covers its name.
   is_plain: Bool = false,  // Whether a word is just its name, so that it stays while it's unset.
 }
@@ -38,7 +40,11 @@ pub spec fn Preview.follows(self, words: [Word]) -> Bool {
 // To a client, a name that has no line is the same as one that's unset.
 pub spec fn Preview.showing(self, name: Name) -> Value? { (try @lines.get(name)).value }
 
-pub fn Preview.shown(self) -> View { Map.of_pairs(@lines.map((name, line) => (name, line.value))) }
+pub fn Preview.size(self) -> Size { @lines.size }
+
+pub fn Preview.line(self, at: Size) -> Text {
+  "{@lines.key_at(at)} {@lines.value_at(at).value?.css() else "unset"}"
+}
 
 pub spec fn Preview.is_current(self, state: State) -> Bool {
   every name: Name {
@@ -46,15 +52,12 @@ pub spec fn Preview.is_current(self, state: State) -> Bool {
   }
 }
 
-// The patch has each name that this preview covers and whose value has changed, and nothing else.
-pub spec fn Preview.needs(self, patch: View, state: State) -> Bool {
-  every name: Name {
-    if @covers(name) and @showing(name) != state.resolved(@theme, name) {
-      patch.get(name) == some(state.resolved(@theme, name))
-    } else {
-      not patch.has(name)
-    }
-  }
+pub spec fn Preview.is_stale(self, name: Name, state: State) -> Bool {
+  @covers(name) and @showing(name) != state.resolved(@theme, name)
+}
+
+pub spec fn Preview.sends(self, patch: Patch, name: Name) -> Bool {
+  @lines.position(name) is some(at) and patch.has(at)
 }
 
 // A plain name always has a line in a fresh preview. One that a pattern covers has to exist.
@@ -71,7 +74,7 @@ pub fn open(state: State, theme: Name, words: [Word]) -> Preview {
   }
 
   claim if succeeds {
-    every name: Name { result.shown().has(name) == is_listed(name, words, state) }
+    every name: Name { result.lines.has(name) == is_listed(name, words, state) }
   }
 
   palette = state.palette(theme)
@@ -89,13 +92,16 @@ pub fn open(state: State, theme: Name, words: [Word]) -> Preview {
   }
 
   _ = refresh(edit lines, state, palette)
+  lines.shrink_to_fit()
+  patterns.shrink_to_fit()
   Preview { theme, lines, patterns }
 }
 
-// Adds an unset line for each name that the pattern covers, unless it has a line already.
+// Adds an unset line for each name that the pattern covers, unless it has a line already. The names
+// aren't listed first, since the gaps that a list leaves can add half to a connection's memory.
 fn add_lines(edit lines: Lines, state: State, prefix: Prefix, place: Place) {
-  for name in state.sheet.names_beginning(prefix) {
-    edit line = lines.get_or_insert(name, Line { place })
+  for row in state.sheet.ids.all().with_prefix(prefix) {
+    edit line = lines.get_or_insert(row.key(), Line { place })
     line.place = min(line.place, place)  // A later word may have named it before it existed.
   }
 }
@@ -115,25 +121,25 @@ fn refresh(edit lines: Lines, state: State, palette: Palette) -> List<Size> {
 }
 
 // Returns the patch to send, and counts it as sent.
-pub fn Preview.catch_up(edit self, state: State) -> View {
+pub fn Preview.catch_up(edit self, state: State) -> Patch {
   claim succeeds == state.has_palette(@theme)
-  claim if succeeds { (old self).needs(result, state) and @is_current(state) }
+  claim if succeeds { @is_current(state) }
+  claim if succeeds {
+    every name: Name { @sends(result, name) == (old self).is_stale(name, state) }
+  }
+
   claim @theme == old @theme and every name: Name { @covers(name) == (old self).covers(name) }
 
   palette = state.palette(@theme)
+  if @patterns.is_empty() { return refresh(edit @lines, state, palette) }
+
+  // Forget the names that the last patch said were gone, and find any that have come.
+  @lines.retain((_, line) => line.is_plain or line.value is not none)
   for prefix, place in @patterns { add_lines(edit @lines, state, prefix, place) }
-  var changed = refresh(edit @lines, state, palette)
+  @lines.shrink_to_fit()
 
-  // A name that came after the WATCH belongs where its pattern is.
-  if not @patterns.is_empty() {
-    changed.sort_by(at => (@lines.value_at(at).place, @lines.key_at(at)[..]))
-  }
-
-  patch: View = Map.of(changed, at => (@lines.key_at(at), @lines.value_at(at).value))
-  if not @patterns.is_empty() {
-    @lines.retain((_, line) => line.is_plain or line.value is not none)
-  }
-
+  var patch = refresh(edit @lines, state, palette)
+  patch.sort_by(at => (@lines.value_at(at).place, @lines.key_at(at)[..]))
   patch
 }
 
@@ -146,26 +152,28 @@ pub fn Preview.has_news(self, state: State) -> Bool {
 }
 
 fn Preview.lacks_a_line(self, state: State, palette: Palette, prefix: Prefix) -> Bool {
-  state.sheet.names_beginning(prefix).any(name => {
-    not @lines.has(name) and state.look_up(palette, name) is not none
-  })
+  for row in state.sheet.ids.all().with_prefix(prefix) {
+    if not @lines.has(row.key()) and palette.values.has(row.value()) { return true }
+  }
+
+  false
 }
 
-pub fn written(view: View) -> List<Text> {
-  view.map((name, value) => "{name} {value?.css() else "unset"}")
+// What a client shows for a name after its next patch, or none if that has no line for it.
+spec fn next_line(preview: Preview, state: State, name: Name) -> Value?? fails Refusal {
+  var patched = copy preview
+  patch = patched.catch_up(state)
+  if patched.sends(patch, name) { some(patched.showing(name)) } else { none }
 }
-
-// Returns the patch that a preview would be sent, and leaves it as it is.
-fn next_patch(take preview: Preview, state: State) -> View { preview.catch_up(state) }
 
 // **Patches.** A preview that can be patched can also be opened afresh. A client that applies the
 // patch to what it was showing has what the fresh one has.
 pub proof fn patched_matches_fresh(preview: Preview, words: [Word], state: State, name: Name) {
   require preview.follows(words)
 
-  claim if next_patch(preview, state) returns patch {
+  claim if next_line(preview, state, name) returns sent {
     open(state, preview.theme, words) returns fresh
-      and fresh.showing(name) == (patch.get(name) else preview.showing(name))
+      and fresh.showing(name) == (sent else preview.showing(name))
   }
 }
 
@@ -173,8 +181,6 @@ pub proof fn patched_matches_fresh(preview: Preview, words: [Word], state: State
 pub proof fn sends_only_covered(preview: Preview, words: [Word], state: State, name: Name) {
   require not words.any(word => word.covers(name))
 
-  claim if open(state, preview.theme, words) returns fresh { not fresh.shown().has(name) }
-  claim if preview.follows(words) and next_patch(preview, state) returns patch {
-    not patch.has(name)
-  }
+  claim if open(state, preview.theme, words) returns fresh { not fresh.lines.has(name) }
+  claim if preview.follows(words) and next_line(preview, state, name) returns sent { sent is none }
 }

@@ -16,7 +16,7 @@ fn steps_to_patch(words: [Text], before: State, after: State) -> Int {
   :watch(theme, parsed) = protocol.parse("WATCH base {words.join(" ")}") else panic("it's a watch")
   var preview = open(before, theme, parsed)
   start = steps_so_far()
-  _ = written(preview.catch_up(after))
+  for at in preview.catch_up(after) { _ = preview.line(at) }
   expect not preview.has_news(after)
   steps_so_far() - start
 }

@@ -6,7 +6,7 @@ part effects, validity
 import server/store
 import ./contrast
 import ./expression { Definition, Expression, TokenId }
-import ./name { Name, Prefix }
+import ./name { Name }
 import ./protocol { ParentNames, Step }
 import ./refusal { Refusal }
 import ./theme { Hierarchy, Parents }
@@ -80,15 +80,6 @@ pub fn Sheet.id_of(self, name: Name) -> TokenId {
 
 pub fn Sheet.name_of(self, id: TokenId) -> Name {
   @tokens.read(id, token => token.name) else panic("a saved id has a token")
-}
-
-// Current and former names, sorted by their bytes.
-pub fn Sheet.names_beginning(self, prefix: Prefix) -> List<Name> {
-  claim every name: Name {
-    result.has(name) == (@ids.row(name) is not none and name.starts_with(prefix))
-  }
-
-  @ids.keys_in(:prefix(prefix))
 }
 
 fn Sheet.token(self, id: TokenId) -> Token { @tokens.get(id) else panic("a saved id has a token") }

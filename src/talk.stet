@@ -12,13 +12,14 @@ import ./refusal { Refusal }
 import ./state { database }
 
 const max_line_size = 512 << 10  // This is enough for as many words as a WATCH may have.
+const piece_size = 15_000
 
 pub const options: listener.Options = listener.Options {
   idle_timeout: 1h,  // A person may be typing the commands.
   request_read_timeout: 30s,
   shutdown_timeout: 4s,
   files_per_connection: 0,
-  memory_per_connection: 1 << 20,  // The largest preview of plain names was measured at 850 KB.
+  memory_per_connection: 1 << 20,  // A stalled preview of 5,000 names was measured at 800 KB.
 }
 
 pub fn handle_connection(edit connection: listener.Connection) {
@@ -31,10 +32,9 @@ pub fn handle_connection(edit connection: listener.Connection) {
     connection.flush()
     connection.mark_idle()  // A shutdown doesn't wait for a connection that is between requests.
     answer_next_request(edit connection, edit watching) catch Refusal(refusal) {
-      connection.send("{refusal.line()}\n")
-
       // The client may be speaking another protocol, so its later lines mustn't run as commands.
-      if refusal.reason is :unknown { return }
+      if refusal.reason is :unknown { return connection.send("{refusal.line()}\n") }
+      memory.send_refusal(edit connection, refusal)
     }
   }
 }
@@ -48,8 +48,28 @@ fn send_news(edit connection: listener.Connection, edit watching: Preview?) {
   }
 
   if not patch.is_empty() {
-    connection.send("{protocol.listing("PATCH", preview.written(patch))}\n")
+    send_lines(edit connection, "PATCH", patch.size, i => current.line(patch[i]))
   }
+}
+
+// Writes a piece at a time, so that a client that stops reading has only one piece in memory.
+fn send_lines(
+  edit connection: listener.Connection,
+  heading: Str,
+  count: Size,
+  line_at: fn(Size) -> Text,
+) {
+  var piece = "{heading} {count}\n"
+  for i in 0..count {
+    if piece.size >= piece_size {
+      connection.send(piece)
+      piece.clear()
+    }
+
+    piece.add("{line_at(i)}\n")
+  }
+
+  connection.send(piece)
 }
 
 // Returns none if there may be news for the preview before a whole line has arrived.
@@ -73,16 +93,20 @@ fn read_request(edit connection: listener.Connection, watching: Preview?) -> Req
 fn answer_next_request(edit connection: listener.Connection, edit watching: Preview?) {
   socket = connection.socket
   request = busy_if_stopped(socket, () => read_request(edit connection, watching)) else return
-  match request {
+  match take request {
     :change(steps) => connection.send("{save(steps)}\n")
     :query(query) => {
       max_size = queries.max_reply_size(database.state(), query)
       memory.send_listing(edit connection, max_size, () => queries.run(database.state(), query))
     }
     :watch(theme, words) => {
-      fresh = preview.open(database.state(), theme, words)
+      fresh = busy_if_stopped(socket, () => preview.open(database.state(), theme, words))
+
+      // These are freed first, since the client may be slow to read the reply.
+      _ = take words
+      watching = none
+      send_lines(edit connection, "OK", fresh.size(), at => fresh.line(at))
       watching = fresh
-      connection.send("{protocol.listing("OK", preview.written(fresh.shown()))}\n")
     }
   }
 }

@@ -21,7 +21,10 @@ fn fix_buffer_size(client: Connection) {
   }
 }
 
-pub fn with_full_house<E>(port: net.Port, scenario: fn(edit Connection, edit [Connection]) fails E) {
+pub fn with_full_house<E>(
+  port: net.Port,
+  scenario: fn(edit Connection, edit [Connection]) fails E,
+) {
   with_server(port, [memory("1G")], () => with_clients(port, 1 + preview_count, clients => {
     for client in clients { fix_buffer_size(client) }
     ask(edit clients[0], "SET base {name(0)} #000", "OK")

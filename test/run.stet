@@ -158,6 +158,20 @@ fn pipe_in_a_crowd(edit clients: [Connection]) {
   })
 }
 
+fn refuse_a_long_cycle(edit editor: Connection, edit reader: Connection) {
+  request = "SET base {name(0)} {name(token_count - 2)}\n"
+  editor.send(request)
+  whole = read_line(edit editor)
+  if not whole.ends_with(" -> {name(0)}") { panic("a cycle was cut short, though there was room") }
+
+  ask(edit reader, "SHOW t99", "OK {token_count}")  // It leaves the rest unread.
+  ask(
+    edit editor,
+    request.trim_end(),
+    "{whole.split_text(" -> ").list()[..14].join(" -> ")} -> ...",
+  )
+}
+
 const max_connections = 128  // Each is allowed 1 MB, out of half of the memory.
 
 fn fill_with_previews(port: net.Port) {
@@ -193,6 +207,10 @@ fn main() {
 
   little_memory = memory("256M")
   with_server(port, [little_memory], () => edit_among_listings(port))
+  with_server(port, [little_memory], () => {
+    with_clients(port, 2, clients => refuse_a_long_cycle(edit clients[0], edit clients[1]))
+  })
+
   with_server(port, [little_memory], () => fill_with_previews(port))
   with_server(port, [little_memory], () => combine_themes(port))
   with_server(port, [little_memory], () => watch_by_patterns(port))

@@ -2,7 +2,9 @@
 import settings
 import server/listener { Connection }
 import ./client { expect_text, listing }
-import ./full_house { chain, chain_lines, expect_patches, preview_count, save_site, theme_of, with_full_house }
+import ./full_house {
+  chain, chain_lines, expect_patches, preview_count, save_site, theme_of, with_full_house,
+}
 
 fn stall_on_patches(edit editor: Connection, edit previews: [Connection], stalled_count: Size) {
   reply = listing("OK", chain_lines("#000000") + ["paper #ffffff"])
