@@ -3,7 +3,6 @@
 import ./name { Name, Prefix }
 import ./palette { Palette }
 import ./protocol { Word }
-import ./refusal { Refusal }
 import ./state { State }
 import ./value { Value }
 
@@ -22,6 +21,21 @@ data Line {
 
 type Lines = Map<Name, Line>
 
+// To a client, a name that has no line is the same as one that's unset.
+spec fn value_in(lines: Lines, name: Name) -> Value? { (try lines.get(name)).value }
+
+spec fn is_plain_in(lines: Lines, name: Name) -> Bool {
+  lines.get(name) is some(line) and line.is_plain
+}
+
+// They differ only in their places, and in unset lines that no word names.
+spec fn agree(lines: Lines, others: Lines) -> Bool {
+  every name: Name {
+    value_in(lines, name) == value_in(others, name)
+      and is_plain_in(lines, name) == is_plain_in(others, name)
+  }
+}
+
 pub type Preview { pub readonly theme: Name, lines: Lines, patterns: Map<Prefix, Place> }
   claim every name, line in @lines { line.is_plain or matches(name, @patterns) }
 
@@ -30,15 +44,14 @@ spec fn matches(name: Name, patterns: Map<Prefix, Place>) -> Bool {
 }
 
 pub spec fn Preview.covers(self, name: Name) -> Bool {
-  @lines.has(name) or matches(name, @patterns)
+  is_plain_in(@lines, name) or matches(name, @patterns)
 }
 
 pub spec fn Preview.follows(self, words: [Word]) -> Bool {
   every name: Name { @covers(name) == words.any(word => word.covers(name)) }
 }
 
-// To a client, a name that has no line is the same as one that's unset.
-pub spec fn Preview.showing(self, name: Name) -> Value? { (try @lines.get(name)).value }
+pub spec fn Preview.showing(self, name: Name) -> Value? { value_in(@lines, name) }
 
 pub fn Preview.size(self) -> Size { @lines.size }
 
@@ -80,6 +93,10 @@ pub fn open(state: State, theme: Name, words: [Word]) -> Preview {
   palette = state.palette(theme)
   var lines = Lines(), patterns = Map<Prefix, Place>()
   for done, word in words {
+    invariant every name: Name { lines.has(name) == is_listed(name, words[..done], state) }
+    invariant every name: Name { is_plain_in(lines, name) == words[..done].has(:name(name)) }
+    invariant every prefix: Prefix { patterns.has(prefix) == words[..done].has(:pattern(prefix)) }
+
     place = u16(done)
     match word {
       :name(name) => lines.get_or_insert(name, Line { place }).is_plain = true
@@ -97,10 +114,25 @@ pub fn open(state: State, theme: Name, words: [Word]) -> Preview {
   Preview { theme, lines, patterns }
 }
 
+spec fn is_under(name: Name, prefix: Prefix, state: State) -> Bool {
+  state.sheet.ids.row(name) is not none and name.starts_with(prefix)
+}
+
 // Adds an unset line for each name that the pattern covers, unless it has a line already. The names
 // aren't listed first, since the gaps that a list leaves can add half to a connection's memory.
 fn add_lines(edit lines: Lines, state: State, prefix: Prefix, place: Place) {
+  claim agree(lines, old lines)
+  claim every name: Name {
+    lines.has(name) == ((old lines).has(name) or is_under(name, prefix, state))
+  }
+
   for row in state.sheet.ids.all().with_prefix(prefix) {
+    invariant agree(lines, old lines)
+    invariant every name: Name {
+      (lines.has(name) or _rest.rows_left().has(name))
+        == ((old lines).has(name) or is_under(name, prefix, state))
+    }
+
     edit line = lines.get_or_insert(row.key(), Line { place })
     line.place = min(line.place, place)  // A later word may have named it before it existed.
   }
@@ -108,8 +140,34 @@ fn add_lines(edit lines: Lines, state: State, prefix: Prefix, place: Place) {
 
 // Gives each line its current value, and returns the positions of those that this changed.
 fn refresh(edit lines: Lines, state: State, palette: Palette) -> List<Size> {
+  claim result.all(at => at < lines.size)
+  claim every name: Name {
+    lines.has(name) == (old lines).has(name)
+      and is_plain_in(lines, name) == is_plain_in(old lines, name)
+  }
+
+  claim every name: Name {
+    if lines.position(name) is some(at) {
+      value_in(lines, name) == state.look_up(palette, name)
+        and result.has(at) == (value_in(lines, name) != value_in(old lines, name))
+    }
+  }
+
   var changed = List<Size>()
   for at in 0..lines.size {
+    invariant every each in changed { each < at }
+    invariant every name: Name {
+      lines.position(name) == (old lines).position(name)
+        and is_plain_in(lines, name) == is_plain_in(old lines, name)
+    }
+
+    invariant every name: Name {
+      if lines.position(name) is some(each) {
+        (each >= at or value_in(lines, name) == state.look_up(palette, name))
+          and changed.has(each) == (value_in(lines, name) != value_in(old lines, name))
+      }
+    }
+
     current = state.look_up(palette, lines.key_at(at))
     if current != lines.value_at(at).value {
       lines.value_at(at).value = current
@@ -123,7 +181,7 @@ fn refresh(edit lines: Lines, state: State, palette: Palette) -> List<Size> {
 // Returns the patch to send, and counts it as sent.
 pub fn Preview.catch_up(edit self, state: State) -> Patch {
   claim succeeds == state.has_palette(@theme)
-  claim if succeeds { @is_current(state) }
+  claim if succeeds { @is_current(state) and result.all(at => at < @size()) }
   claim if succeeds {
     every name: Name { @sends(result, name) == (old self).is_stale(name, state) }
   }
@@ -135,7 +193,21 @@ pub fn Preview.catch_up(edit self, state: State) -> Patch {
 
   // Forget the names that the last patch said were gone, and find any that have come.
   @lines.retain((_, line) => line.is_plain or line.value is not none)
-  for prefix, place in @patterns { add_lines(edit @lines, state, prefix, place) }
+  for prefix, place in @patterns {
+    invariant agree(@lines, old @lines)
+    invariant every name: Name {
+      if @lines.has(name) { is_plain_in(@lines, name) or matches(name, @patterns) }
+    }
+
+    invariant every done, _ in @patterns {
+      _rest.has(done) or every name: Name {
+        if is_under(name, done, state) { @lines.has(name) }
+      }
+    }
+
+    add_lines(edit @lines, state, prefix, place)
+  }
+
   @lines.shrink_to_fit()
 
   var patch = refresh(edit @lines, state, palette)
@@ -152,6 +224,10 @@ pub fn Preview.has_news(self, state: State) -> Bool {
 }
 
 fn Preview.lacks_a_line(self, state: State, palette: Palette, prefix: Prefix) -> Bool {
+  claim result == any name: Name {
+    name.starts_with(prefix) and not @lines.has(name) and state.look_up(palette, name) is not none
+  }
+
   for row in state.sheet.ids.all().with_prefix(prefix) {
     if not @lines.has(row.key()) and palette.values.has(row.value()) { return true }
   }
@@ -159,21 +235,21 @@ fn Preview.lacks_a_line(self, state: State, palette: Palette, prefix: Prefix) ->
   false
 }
 
-// What a client shows for a name after its next patch, or none if that has no line for it.
-spec fn next_line(preview: Preview, state: State, name: Name) -> Value?? fails Refusal {
-  var patched = copy preview
-  patch = patched.catch_up(state)
-  if patched.sends(patch, name) { some(patched.showing(name)) } else { none }
+// `catch_up` in a form that a claim can call.
+fn caught_up(take preview: Preview, state: State) -> (Preview, Patch) {
+  patch = preview.catch_up(state)
+  (preview, patch)
 }
 
-// **Patches.** A preview that can be patched can also be opened afresh. A client that applies the
-// patch to what it was showing has what the fresh one has.
+// **Patches.** A client that applies a patch to what it was showing has what a fresh preview has.
+// There always is one, since `open` and `catch_up` both fail just when the theme is missing.
 pub proof fn patched_matches_fresh(preview: Preview, words: [Word], state: State, name: Name) {
   require preview.follows(words)
 
-  claim if next_line(preview, state, name) returns sent {
-    open(state, preview.theme, words) returns fresh
-      and fresh.showing(name) == (sent else preview.showing(name))
+  claim if caught_up(preview, state) returns (next, patch)
+      and open(state, preview.theme, words) returns fresh {
+    fresh.showing(name)
+      == if next.sends(patch, name) { next.showing(name) } else { preview.showing(name) }
   }
 }
 
@@ -182,5 +258,7 @@ pub proof fn sends_only_covered(preview: Preview, words: [Word], state: State, n
   require not words.any(word => word.covers(name))
 
   claim if open(state, preview.theme, words) returns fresh { not fresh.lines.has(name) }
-  claim if preview.follows(words) and next_line(preview, state, name) returns sent { sent is none }
+  claim if preview.follows(words) and caught_up(preview, state) returns (next, patch) {
+    not next.sends(patch, name)
+  }
 }
