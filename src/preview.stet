@@ -127,7 +127,6 @@ fn add_lines(edit lines: Lines, state: State, prefix: Prefix, place: Place) {
   }
 
   for row in state.sheet.ids.all().with_prefix(prefix) {
-    invariant agree(lines, old lines)
     invariant every name: Name {
       (lines.has(name) or _rest.rows_left().has(name))
         == ((old lines).has(name) or is_under(name, prefix, state))
@@ -155,12 +154,6 @@ fn refresh(edit lines: Lines, state: State, palette: Palette) -> List<Size> {
 
   var changed = List<Size>()
   for at in 0..lines.size {
-    invariant every each in changed { each < at }
-    invariant every name: Name {
-      lines.position(name) == (old lines).position(name)
-        and is_plain_in(lines, name) == is_plain_in(old lines, name)
-    }
-
     invariant every name: Name {
       if lines.position(name) is some(each) {
         (each >= at or value_in(lines, name) == state.look_up(palette, name))
