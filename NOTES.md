@@ -1,7 +1,7 @@
 # Notes
 
 ## Open questions
-None.
+- **Should 1 GB also be enough for a full house of previews that each have thousands of patterns?** The ticket only says that previews of over 5,000 names may need more. One with 5,000 names and as many long patterns holds 1.4 MB, which is over its share. So README.md counts each pattern as a name when it says how much to add.
 
 ## Rules that must always hold
 1. In every theme, a value is what the first definition in the theme's order says. That order is the theme itself and then each parent's order in turn, in which a theme keeps only its last place.

@@ -101,6 +101,8 @@ A combined theme is checked like any other, so an edit to one of its parents can
 | `PAIRS` | Text, background and ratio |
 | `FORMER` | A former name, and the value's name now |
 
+Large listings take turns at the memory, so one can be held up by clients that have stopped reading theirs.
+
 ### Previews
 `WATCH theme word…` takes names and patterns. It replies with a line of `name result` for each name, where the result is `unset` if no value has that name. After that, `PATCH n` and n such lines arrive whenever some of them change. If the theme is removed, `GONE theme` ends the watch. Keep the connection open in both directions. It can still send any request, and a new `WATCH` replaces the last, unless it's refused.
 
@@ -161,7 +163,10 @@ Of a blend:
 - The order of the lines in a reply to `WATCH` or a patch, and that a `WATCH` is only `full` when it has over 5,000 words.
 - The arithmetic: that the contrast ratio is WCAG's, a scale's result, and a blend's exact value. The proofs use the same functions as the code for these.
 - All that happens on a connection: reading a request, handing it to the proved code, waking a preview after an edit, writing results as text, and sending the reply or a patch without delay.
-- That a refused edit changes nothing, that a confirmed one survives crashes and power failures, and that one answered `unsaved` or `busy` never turns up. These run the real server on a simulated disk and network.
+- That a refused edit changes nothing, that a confirmed one survives crashes and power failures, and that one answered `unsaved` never turns up. These run the real server on a simulated disk and network.
 - That a data folder from before themes had several parents is converted correctly. test/one-parent-data/ is one that the older server wrote.
 - That editors and previews can act at once, and that connections are closed at their time limits and no sooner.
-- The quotas, and that a server with little memory makes listings wait and turns extra connections away. test/run.stet runs the built server on the largest site, and test/former_names.stet on one with the most names.
+- The quotas, and that a server with little memory turns extra connections away. test/run.stet runs the built server on the largest site, and test/former_names.stet on one with the most names.
+- That listings wait their turn even in a piped file (test/piped.stet and test/run.stet), and that an edit with no room is answered `busy` and isn't made (test/no_room.stet). No test runs an edit out of memory while it's being saved, which is answered `unsure`.
+- That 1 GB is enough when clients stop reading (test/stalled.stet and slow/stalled_anywhere.stet). The extra memory for larger previews was only measured by hand.
+- That a pattern among plain names adds little to the time of a patch (test/one_pattern.stet).
