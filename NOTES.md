@@ -50,4 +50,4 @@
 - A last line that has no line ending is dropped with no reply, since it may have been cut off.
 - A connection is closed after an hour's silence unless it's watching, if a line takes over 30 seconds to arrive, or if it reads nothing that it's sent for a minute.
 - A large listing waits its turn, whether or not its client has closed its sending side. It's answered `busy` if there's still no room for it 30 seconds into its turn, or if the server shuts down first.
-- While large replies that haven't been read could fill a 32nd of the memory, a client that stops reading another large listing has only 4 seconds. A cycle of over 64 KB is then cut to its first names and `...`.
+- While large replies that haven't been read could fill a 32nd of the memory, a client that stops reading another large listing has only 2 seconds, or 8 once it has read 512 KB. A cycle of over 64 KB is then cut to its first names and `...`.

@@ -43,6 +43,9 @@ fn stall_on(edit editor: Connection, edit clients: [Connection], choices: [Text]
 
   expect_patches(edit editor, edit clients[..reader_count], 3)
   expect_listing(edit clients[0], "WATCH t99 *")
+
+  // A listing has to wait for the stalled ones ahead of it, which are dropped at two a second.
+  clients[0].idle_timeout = 5m
   if choices.size > 1 { expect_listing(edit clients[0], "SHOW t99") }
 }
 

@@ -38,7 +38,6 @@ pub fn busy_if_stopped<R, E>(socket: net.ConnId, work: fn() -> R fails E) -> R {
 
 const max_small_size = 64 << 10  // A reply of this size fits in its connection's share.
 const slot_size = 8 << 20        // About the size of the largest listings.
-const hurried_write_timeout = 4s
 const max_wait_for_room = 30s
 
 fn limit() -> Size { runtime.read(:memory_limit) else Size.largest() }
@@ -69,18 +68,25 @@ pub fn send_listing(
 
   // The rest wait in line. Their clients have less time to read, so that the line keeps moving.
   slots.run_when_free("hurried listings", () => hurried_slots(), forever, () => {
-    reply = build_when_room(build)
-    connection.write_timeout = hurried_write_timeout
-    connection.send(reply)
-    connection.write_timeout = none
+    send_in_a_hurry(edit connection, build_when_room(build))
   }) else fail listener.EndReason.full
 }
 
-// There are fewer once half of the memory is used, since a large edit has no room at two thirds.
-fn hurried_slots() -> Size {
-  is_short = runtime.read(:memory) is some(used) and used > limit() / 2
-  room = if is_short { limit() / 32 } else { limit() / 8 }
-  room.ceil_div(slot_size)
+// There are only a few once half of the memory is used, since a large edit has no room at two
+// thirds.
+fn hurried_slots() -> Int {
+  used = runtime.read(:memory) else 0  // A scene doesn't count its memory.
+  max(limit() / 2 - used, limit() / 32).ceil_div(slot_size)
+}
+
+// A client that has taken more than the system's buffers hold is reading, so it may pause longer.
+fn send_in_a_hurry(edit connection: listener.Connection, reply: [u8]) {
+  start = reply.first_items(512 << 10)
+  connection.write_timeout = 2s
+  connection.send(start)
+  connection.write_timeout = 8s
+  connection.send(reply[start.size..])
+  connection.write_timeout = none
 }
 
 // A server that has less memory than its site needs may have no room until another listing is read.
