@@ -1,6 +1,7 @@
 // Lets a script start the built server and talk to it.
 import exec
 import net
+import sockets { Sockets }
 import server/listener { Connection }
 
 pub fn memory(limit: Setting) -> exec.EnvVar { exec.EnvVar { name: "STET_MEMORY", value: limit } }
@@ -29,6 +30,13 @@ pub fn with_clients<R, E>(
   sockets = List.filled_by(count, _ => net.connect("127.0.0.1", port))
   var clients = sockets.map(socket => listener.wrap_outgoing(socket.id(), 60s))
   scenario(edit clients)
+}
+
+// Otherwise the system may grow the buffer to hold all that a stalled client is sent.
+pub fn fix_buffer_size(client: Connection) {
+  if Sockets.set_option(client.socket, :receive_buffer, :number(64 << 10)) is not :done {
+    panic("a buffer's size can't be set")
+  }
 }
 
 pub fn read_line(edit client: Connection) -> Text { client.read_line(1 << 20).utf8_lossy() }

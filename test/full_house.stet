@@ -1,8 +1,7 @@
 // Fills a server that has the largest site, and the 1 GB that README.md asks for.
 import net
-import sockets { Sockets }
 import server/listener { Connection }
-import ./client { ask, expect_text, listing, memory, with_clients, with_server }
+import ./client { ask, expect_text, fix_buffer_size, listing, memory, with_clients, with_server }
 import ./largest_site { build_site, name, token_count }
 
 pub const preview_count = 510
@@ -12,13 +11,6 @@ pub fn chain_lines(color: Str) -> List<Text> { chain.map(each => "{each} {color}
 
 pub fn theme_of(index: Int) -> Text {
   if index % 100 == 0 { "base" } else { "t{index % 100}" }
-}
-
-// Otherwise the system may grow the buffer to hold all that a stalled client is sent.
-fn fix_buffer_size(client: Connection) {
-  if Sockets.set_option(client.socket, :receive_buffer, :number(64 << 10)) is not :done {
-    panic("a buffer's size can't be set")
-  }
 }
 
 pub fn with_full_house<E>(

@@ -1,0 +1,79 @@
+// Reads listings slowly, beside clients that have stopped, while the server has memory to spare.
+import net
+import settings
+import tasks
+import server/listener { Connection }
+import ./client {
+  apply, ask, expect_line, expect_text, fix_buffer_size, listing, memory, with_clients, with_server,
+}
+
+const parts = List.filled_by(4_998, i => "component.article-card.part{i + 1}.border-color.hover")
+const blend = "blend(palette.brand.primary, palette.surface.default, 50%)"
+
+fn build_site(edit editor: Connection) {
+  ask(edit editor, "COLOR palette.brand.primary #036; COLOR palette.surface.default #fff", "OK")
+  apply(edit editor, parts.map(name => "COLOR {name} {blend}"))
+}
+
+fn shown() -> Text {
+  var lines = parts.sorted().map(name => "{name} #8099b3 base {blend}")
+  lines.push("palette.brand.primary #003366 base #003366")
+  lines.push("palette.surface.default #ffffff base #ffffff")
+  listing("OK", lines)
+}
+
+fn expect_bytes(edit client: Connection, expected: [u8]) {
+  if client.read_exact(expected.size) != expected { panic("a listing had the wrong lines") }
+}
+
+fn expect_open(edit client: Connection) {
+  ask(edit client, "ORDER base", "OK 1")
+  expect_line(edit client, "base")
+}
+
+fn read_steadily(edit reader: Connection) {
+  reply = shown().into_bytes()
+  reader.send("SHOW base\n")
+  for piece in reply[..120_000].chunks(2_000) {
+    expect_bytes(edit reader, piece)
+    _ = tasks.sleep(100ms)
+  }
+
+  expect_bytes(edit reader, reply[120_000..])
+  expect_open(edit reader)
+}
+
+fn read_late(edit reader: Connection) {
+  reader.send("SHOW base\n")
+  _ = tasks.sleep(5s)
+  expect_text(edit reader, shown())
+  expect_open(edit reader)
+}
+
+fn with_stalled<E>(port: net.Port, limit: Setting, count: Size, scenario: fn() fails E) {
+  with_server(port, [memory(limit)], () => with_clients(port, count, stalled => {
+    for edit client in stalled {
+      fix_buffer_size(client)
+      client.send("SHOW base\n")
+    }
+
+    _ = tasks.sleep(1s)
+    scenario()
+  }))
+}
+
+fn main() {
+  port = settings.port("PORT") else panic("PORT isn't set")
+  with_server(port, [memory("256M")], () => {
+    with_clients(port, 1, clients => build_site(edit clients[0]))
+  })
+
+  with_stalled(port, "256M", 1, () => {
+    with_clients(port, 1, clients => read_steadily(edit clients[0]))
+  })
+
+  with_stalled(port, "1G", 30, () => {
+    with_clients(port, 1, clients => read_steadily(edit clients[0]))
+    with_clients(port, 1, clients => read_late(edit clients[0]))
+  })
+}
