@@ -79,3 +79,7 @@ pub fn expect_text(edit client: Connection, expected: Str) {
     panic("{heading} had the wrong lines")
   }
 }
+
+pub fn expect_bytes(edit client: Connection, expected: [u8]) {
+  if client.read_exact(expected.size) != expected { panic("a reply had the wrong bytes") }
+}

@@ -4,7 +4,8 @@ import settings
 import tasks
 import server/listener { Connection }
 import ./client {
-  apply, ask, expect_line, expect_text, fix_buffer_size, listing, memory, with_clients, with_server,
+  apply, ask, expect_bytes, expect_line, expect_text, fix_buffer_size, listing, memory,
+  with_clients, with_server,
 }
 
 const parts = List.filled_by(4_998, i => "component.article-card.part{i + 1}.border-color.hover")
@@ -20,10 +21,6 @@ fn shown() -> Text {
   lines.push("palette.brand.primary #003366 base #003366")
   lines.push("palette.surface.default #ffffff base #ffffff")
   listing("OK", lines)
-}
-
-fn expect_bytes(edit client: Connection, expected: [u8]) {
-  if client.read_exact(expected.size) != expected { panic("a listing had the wrong lines") }
 }
 
 fn expect_open(edit client: Connection) {
