@@ -24,6 +24,14 @@ pub fn with_full_house<E>(
   }))
 }
 
+pub fn watch_plain_names(edit previews: [Connection]) {
+  reply = listing("OK", chain_lines("#000000") + ["paper #ffffff"])
+  for i, edit preview in previews {
+    preview.send("WATCH {theme_of(i)} {chain.join(" ")} paper\n")
+    expect_text(edit preview, reply)
+  }
+}
+
 pub fn expect_patches(edit editor: Connection, edit readers: [Connection], edit_count: Size) {
   for number in 1..=edit_count {
     color = "#{number.zero_pad(6)}"

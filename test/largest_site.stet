@@ -7,19 +7,27 @@ pub const token_count = 5_000
 pub fn name(index: Int) -> Text { "c{index}".pad_end(64, '_') }
 
 // The longest expression. It comes to the same color as the token before.
-fn formula(index: Int) -> Text {
+pub fn formula(index: Int) -> Text {
   var text = name(index - 1)
   for back in 2..18 { text = "blend({text},{name(max(index - back, 0))},50%)" }
   text
 }
 
-// The last token is the background, and the rest are one chain of text colors.
+const chain = List.filled_by(token_count - 2, i => i + 1)
+
 pub fn build_site(edit editor: Connection) {
-  chain = List.filled_by(token_count - 2, i => i + 1)
+  add_colors(edit editor)
+  add_pairs_and_themes(edit editor)
+}
+
+// The last token is the background, and the rest are one chain of text colors.
+pub fn add_colors(edit editor: Connection) {
   ask(edit editor, "COLOR {name(0)} #000; COLOR paper #fff", "OK")
   apply(edit editor, chain.map(i => "COLOR {name(i)} {formula(i)}"))
   ask(edit editor, "SIZE extra 1px", "ERR full there can be 5000 values")
+}
 
+pub fn add_pairs_and_themes(edit editor: Connection) {
   apply(edit editor, List.filled_by(token_count - 1, i => "PAIR {name(i)} paper"))
   ask(edit editor, "PAIR paper {name(0)}", "OK")
   ask(edit editor, "PAIR paper {name(1)}", "ERR full there can be 5000 pairs")

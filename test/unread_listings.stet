@@ -1,0 +1,70 @@
+// Lets listings take all the memory that they can while the server is empty, and then fills it with
+// previews. The edits and patches still have to fit in the 1 GB that README.md asks for.
+import io
+import net
+import settings
+import tasks
+import server/listener { Connection }
+import ./client { ask, fix_buffer_size, memory, with_clients, with_server }
+import ./full_house {
+  chain, expect_patches, preview_count, save_site, watch_plain_names, with_full_house,
+}
+import ./largest_site { add_colors, add_pairs_and_themes, formula, name }
+
+// Reads just enough to keep hold of each listing. The server is free to drop these clients.
+fn dawdle(edit clients: [Connection]) {
+  tasks.each(edit clients, (_, client) => {
+    while tasks.sleep(400ms) is :woke {
+      _ = client.read_exact(64 << 10) catch _ {}
+    }
+  })
+}
+
+fn add_former_names(edit editor: Connection) {
+  for round in 1..=16 {
+    steps = List.filled_by(chain.size, i => "RENAME {name(i)} {name(round * 10_000 + i)}")
+    for batch in steps.chunks(1_000) { ask(edit editor, batch.join(";"), "OK") }
+  }
+}
+
+// The listings begin while the site is small, when there's the most memory to spare.
+fn grow_the_site(port: net.Port, edit editor: Connection, edit previews: [Connection]) {
+  add_colors(edit editor)
+  add_former_names(edit editor)
+  with_clients(port, preview_count - previews.size, listers => {
+    for edit client in listers {
+      fix_buffer_size(client)
+      client.send("FORMER\n")
+    }
+
+    tasks.cancel_when_with(
+      edit listers,
+      () => {
+        add_pairs_and_themes(edit editor)
+        watch_plain_names(edit previews)
+        expect_patches(edit editor, edit previews[..20], 3)
+
+        // An edit needs the most room when its steps are long, and spread over the site.
+        steps = List.filled_by(350, i => "SET t1 {name(14 * i + 1)} {formula(14 * i + 1)}")
+        for _ in 0..3 { ask(edit editor, steps.join(";"), "OK") }
+      },
+      lent => dawdle(edit lent),
+    )
+  })
+}
+
+fn main() {
+  port = settings.port("PORT") else panic("PORT isn't set")
+  save_site(port)
+  with_full_house(port, (editor, clients) => {
+    for edit client in clients[..30] { client.send("SHOW t99\n") }
+    watch_plain_names(edit clients[30..])
+    expect_patches(edit editor, edit clients[230..], 3)
+  })
+
+  io.remove_tree("data")
+  with_server(port, [memory("1G")], () => with_clients(port, 466, clients => {
+    for client in clients { fix_buffer_size(client) }
+    grow_the_site(port, edit clients[0], edit clients[1..])
+  }))
+}
