@@ -18,7 +18,8 @@
 12. No theme descends from itself, even between two steps of an edit.
 13. A pattern gives the same reply as writing out its names, current and former, sorted by their bytes.
 14. A watch with only plain names pays nothing for patterns.
-15. With the memory that README.md asks for, a client that stops reading costs no other client its connection.
+15. With the memory that README.md asks for, a client that stops reading never costs an editor its edit, or another client its connection. The one exception is a client that's slow to read a large listing, when rule 16 doesn't cover it.
+16. A listing that begins while under an eighth of the memory is in use has the usual minute, and isn't cut off because other clients stop reading.
 
 ## Other rules
 - Contrast is WCAG 2's ratio, and each pair says the ratio that it needs.
@@ -50,4 +51,5 @@
 - A last line that has no line ending is dropped with no reply, since it may have been cut off.
 - A connection is closed after an hour's silence unless it's watching, if a line takes over 30 seconds to arrive, or if it reads nothing that it's sent for a minute.
 - A large listing waits its turn, whether or not its client has closed its sending side. It's answered `busy` if there's still no room for it 30 seconds into its turn, or if the server shuts down first.
-- While large replies that haven't been read could fill a 32nd of the memory, a client that stops reading another large listing has only 2 seconds, or 8 once it has read 512 KB. A cycle of over 64 KB is then cut to its first names and `...`.
+- The memory in use is all that counts against the server's limit, including other clients' unread listings, but not the one that's beginning.
+- While large replies that haven't been read could fill a 32nd of the memory, a cycle of over 64 KB may be cut to its first names and `...`.

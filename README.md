@@ -101,7 +101,11 @@ A combined theme is checked like any other, so an edit to one of its parents can
 | `PAIRS` | Text, background and ratio |
 | `FORMER` | A former name, and the value's name now |
 
-Large listings take turns at the memory, so one can be held up by clients that have stopped reading theirs. With 1 GB, a hundred of those took about 10 s to clear, or 70 s in a full house.
+**If the server is using under an eighth of its memory when a listing begins,** the client has the usual minute to go on reading, whatever other clients are doing.
+
+Otherwise, large listings take turns once the large replies that haven't been read, with the new one, could fill a 32nd of the memory. Each counts at the most that it could be, so with 5,000 values that takes one unread `SHOW` with 256 MB, or four with 1 GB. A listing can then be held up by clients that have stopped reading theirs. With 1 GB, a hundred of those took about 10 s to clear, or 70 s in a full house.
+
+If an eighth or more is still in use when its turn comes, the client is reset after 2 seconds without reading, or 8 once it has read 512 KB. **A slow reader may then count as having stopped,** even at 50 KB a second, since its system only reports progress in large steps. So have a script read the whole listing before it works on the lines.
 
 ### Previews
 `WATCH theme word…` takes names and patterns. It replies with a line of `name result` for each name, where the result is `unset` if no value has that name. After that, `PATCH n` and n such lines arrive whenever some of them change. If the theme is removed, `GONE theme` ends the watch. Keep the connection open in both directions. It can still send any request, and a new `WATCH` replaces the last, unless it's refused.
@@ -168,5 +172,6 @@ Of a blend:
 - That editors and previews can act at once, and that connections are closed at their time limits and no sooner.
 - The quotas, and that a server with little memory turns extra connections away. test/run.stet runs the built server on the largest site, and test/former_names.stet on one with the most names.
 - That listings wait their turn even in a piped file (test/piped.stet and test/run.stet), and that an edit with no room is answered `busy` and isn't made (test/no_room.stet). No test runs an edit out of memory while it's being saved, which is answered `unsure`.
-- That 1 GB is enough when clients stop reading (test/stalled.stet and slow/stalled_anywhere.stet). The extra memory for larger previews was only measured by hand.
+- That a slow reader keeps a listing that began with under an eighth of the memory in use (test/slow_reader.stet and test/spare_memory.stet).
+- That 1 GB is enough when clients stop reading (test/stalled.stet, test/unread_listings.stet and slow/stalled_anywhere.stet). The extra memory for larger previews was only measured by hand.
 - That a pattern among plain names adds little to the time of a patch (test/one_pattern.stet).

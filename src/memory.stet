@@ -42,6 +42,10 @@ const max_wait_for_room = 30s
 
 fn limit() -> Size { runtime.read(:memory_limit) else Size.largest() }
 
+fn used() -> Size { runtime.read(:memory) else 0 }  // A scene doesn't count its memory.
+
+fn has_memory_to_spare() -> Bool { used() < limit() / 8 }
+
 // Calls `send` and returns true, unless that would leave too many large replies unread.
 fn send_if_room<E>(size: Size, send: fn() fails E) -> Bool {
   slots.run_when_free_by_size("large replies", size, limit() / 32, 0s, send) is not none
@@ -65,22 +69,59 @@ pub fn send_listing(
 ) {
   if max_size <= max_small_size { return connection.send("{build()}\n") }
   if send_if_room(max_size, () => connection.send(build_when_room(build))) { return }
+  if not has_memory_to_spare() and send_in_turn(edit connection, build) { return }
+  send_within_share(edit connection, build)
+}
 
-  // The rest wait in line. Their clients have less time to read, so that the line keeps moving.
+// Waits in line. If there's memory to spare by its turn, it sends nothing and returns false, since
+// a client that isn't hurried would hold up the line.
+fn send_in_turn(
+  edit connection: listener.Connection,
+  build: concurrent fn() -> Text fails Refusal,
+) -> Bool {
   slots.run_when_free("hurried listings", () => hurried_slots(), forever, () => {
-    send_in_a_hurry(edit connection, build_when_room(build))
+    if has_memory_to_spare() { return false }
+    send_within_share(edit connection, build)
+    true
   }) else fail listener.EndReason.full
 }
 
 // There are only a few once half of the memory is used, since a large edit has no room at two
 // thirds.
-fn hurried_slots() -> Int {
-  used = runtime.read(:memory) else 0  // A scene doesn't count its memory.
-  max(limit() / 2 - used, limit() / 32).ceil_div(slot_size)
+fn hurried_slots() -> Int { max(limit() / 2 - used(), limit() / 32).ceil_div(slot_size) }
+
+// Even in an empty server, listings have to leave room for a full house to come after them. One's
+// size is only known once it's built, so if it doesn't fit, it's dropped while it waits.
+fn send_within_share(
+  edit connection: listener.Connection,
+  build: concurrent fn() -> Text fails Refusal,
+) {
+  listing = begin_listing(build)
+  size = listing.reply.size
+  if run_in_share(size, 0s, () => listing.send(edit connection)) { return }
+
+  _ = take listing
+  if not run_in_share(size, forever, () => begin_listing(build).send(edit connection)) {
+    fail listener.EndReason.full
+  }
+}
+
+fn run_in_share<E>(size: Size, timeout: Duration, send: fn() fails E) -> Bool {
+  slots.run_when_free_by_size("unread listings", size, limit() / 5, timeout, send) is not none
+}
+
+type Listing { reply: Text, is_hurried: Bool }
+
+fn begin_listing(build: concurrent fn() -> Text fails Refusal) -> Listing {
+  is_hurried = not has_memory_to_spare()  // This comes first, so that its own memory isn't counted.
+  Listing { reply: build_when_room(build), is_hurried }
 }
 
 // A client that has taken more than the system's buffers hold is reading, so it may pause longer.
-fn send_in_a_hurry(edit connection: listener.Connection, reply: [u8]) {
+fn Listing.send(self, edit connection: listener.Connection) {
+  reply = @reply.bytes
+  if not @is_hurried { return connection.send(reply) }
+
   start = reply.first_items(512 << 10)
   connection.write_timeout = 2s
   connection.send(start)
