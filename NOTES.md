@@ -1,7 +1,7 @@
 # Notes
 
 ## Open questions
-- **Should 1 GB also be enough for a full house of previews that each have thousands of patterns?** The ticket only says that previews of over 5,000 names may need more. One with 5,000 names and as many long patterns holds 1.4 MB, which is over its share. So README.md counts each pattern as a name when it says how much to add.
+None.
 
 ## Rules that must always hold
 1. In every theme, a value is what the first definition in the theme's order says. That order is the theme itself and then each parent's order in turn, in which a theme keeps only its last place.
@@ -20,6 +20,7 @@
 14. A watch with only plain names pays nothing for patterns.
 15. With the memory that README.md asks for, a client that stops reading never costs an editor its edit, or another client its connection. The one exception is a client that's slow to read a large listing, when rule 16 doesn't cover it.
 16. A listing that begins while under an eighth of the memory is in use has the usual minute, and isn't cut off because other clients stop reading.
+17. A patch has each name once at most.
 
 ## Other rules
 - Contrast is WCAG 2's ratio, and each pair says the ratio that it needs.

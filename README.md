@@ -156,6 +156,7 @@ Of an edit:
 Of a preview:
 - The reply to `WATCH` has each plain name, and each current or former name that a pattern covers, with its result now. It has no others.
 - A patch has exactly the covered names whose results differ from what the preview was last given, including names that have come or gone.
+- A patch has each name once at most, however many words cover it.
 - A patched preview has the current result of every name that it covers, if a name with no line counts as `unset`. So it matches a fresh one.
 - Once a `WATCH`'s words have been read, it's only refused if its theme is missing, however many names they cover.
 

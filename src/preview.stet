@@ -139,7 +139,7 @@ fn add_lines(edit lines: Lines, state: State, prefix: Prefix, place: Place) {
 
 // Gives each line its current value, and returns the positions of those that this changed.
 fn refresh(edit lines: Lines, state: State, palette: Palette) -> List<Size> {
-  claim result.all(at => at < lines.size)
+  claim result.all(at => at < lines.size) and result.all_distinct(at => at)
   claim every name: Name {
     lines.has(name) == (old lines).has(name)
       and is_plain_in(lines, name) == is_plain_in(old lines, name)
@@ -178,6 +178,9 @@ pub fn Preview.catch_up(edit self, state: State) -> Patch {
   claim if succeeds {
     every name: Name { @sends(result, name) == (old self).is_stale(name, state) }
   }
+
+  // No name is sent twice, however many words cover it.
+  claim if succeeds { result.all_distinct(at => @lines.key_at(at)) }
 
   claim @theme == old @theme and every name: Name { @covers(name) == (old self).covers(name) }
 

@@ -4,7 +4,7 @@ import random
 import settings
 import tasks
 import server/listener { Connection }
-import ./client { ask, expect_line, memory, read_line, with_clients, with_server }
+import ./client { ask, expect_line, expect_text, memory, read_line, with_clients, with_server }
 
 const busy = "ERR busy the server has no room for this connection"
 
@@ -34,13 +34,22 @@ fn build_site(edit editor: Connection) {
   ask(edit editor, "THEME t1 base;{chain.join(";")}", "OK")
 }
 
+fn patch_repeated_words(edit preview: Connection, edit editor: Connection) {
+  preview.send("WATCH t98 s0 s0* s0\n")
+  expect_text(edit preview, "OK 1\ns0 3px\n")
+  ask(edit editor, "SET base s0 4px; RENAME s0 s0.new", "OK")
+  expect_text(edit preview, "PATCH 2\ns0 4px\ns0.new 4px\n")
+  ask(edit editor, "SET base s0 3px", "OK")
+  expect_text(edit preview, "PATCH 2\ns0 3px\ns0.new 3px\n")
+}
+
 fn edit_alone(port: net.Port) {
   (was_set, was_removed) = with_server(port, [memory("64M")], () => {
     with_clients(port, 1, clients => build_site(edit clients[0]))
     (try_edit(port, "SET base s0 2px"), try_edit(port, "REMOVE-THEME t99"))
   })
 
-  with_server(port, [memory("256M")], () => with_clients(port, 2, clients => {
+  with_server(port, [memory("256M")], () => with_clients(port, 3, clients => {
     ask(edit clients[0], "WATCH base s0", "OK 1")
     expect_line(edit clients[0], if was_set { "s0 2px" } else { "s0 1px" })
     ask(
@@ -49,6 +58,7 @@ fn edit_alone(port: net.Port) {
       if was_removed { "OK" } else { "ERR exists t99 is taken" },
     )
     ask(edit clients[1], "SET base s0 3px", "OK")
+    patch_repeated_words(edit clients[2], edit clients[1])
   }))
 }
 
