@@ -5,7 +5,9 @@ import net
 import settings
 import tasks
 import server/listener { Connection }
-import ./client { ask, fix_buffer_size, memory, with_clients, with_server }
+import ./client {
+  ask, expect_text, fix_buffer_size, memory, read_message, with_clients, with_server,
+}
 import ./full_house {
   chain, expect_patches, preview_count, save_site, watch_plain_names, with_full_house,
 }
@@ -27,15 +29,24 @@ fn add_former_names(edit editor: Connection) {
   }
 }
 
+// They ask for twice what listings may hold at once, so some have to wait for room.
+fn read_all_at_once(edit clients: [Connection]) {
+  clients[0].send("FORMER\n")
+  reply = read_message(edit clients[0])
+  tasks.each(edit clients, (_, client) => {
+    client.send("FORMER\n")
+    expect_text(edit client, reply)
+  })
+}
+
 // The listings begin while the site is small, when there's the most memory to spare.
 fn grow_the_site(port: net.Port, edit editor: Connection, edit previews: [Connection]) {
   add_colors(edit editor)
   add_former_names(edit editor)
   with_clients(port, preview_count - previews.size, listers => {
-    for edit client in listers {
-      fix_buffer_size(client)
-      client.send("FORMER\n")
-    }
+    for client in listers { fix_buffer_size(client) }
+    read_all_at_once(edit listers)
+    for edit client in listers { client.send("FORMER\n") }
 
     tasks.cancel_when_with(
       edit listers,
