@@ -5,7 +5,9 @@ import server/scenarios {
   checkpoint, power_loss, send_sigterm, set_disk_fault, start, wait, write_bytes,
 }
 import ./model { listing, Model }
-import ./scenes/helpers { receive, restart, send, Stop, unsaved, with_server }
+import ./scenes/helpers {
+  add_long_names, patched, receive, restart, send, Stop, with_server, with_site,
+}
 
 with scenarios
 
@@ -88,159 +90,6 @@ test "a shutdown doesn't wait for an idle client" {
   })
 }
 
-// ## Previews
-
-fn with_site(scenario: fn()) {
-  with_server(() => {
-    for line in [
-      "COLOR ink #000; COLOR paper #fff; COLOR muted blend(ink, paper, 40%); PAIR ink paper",
-      "SIZE gap 8px; THEME sports base; THEME dark base; SET dark ink #fff; SET dark paper #000",
-    ] {
-      expect send("ann", line) == "OK"
-    }
-
-    scenario()
-  })
-}
-
-test "a preview is sent only the values that it uses and that changed in its theme" {
-  with_site(() => {
-    expect send("sports", "WATCH sports muted gap muted") == "OK 2\nmuted #666666\ngap 8px"
-    expect send("dark", "WATCH dark muted gap") == "OK 2\nmuted #999999\ngap 8px"
-
-    expect send("ann", "SET base ink #005") == "OK"
-    expect receive("sports") == "PATCH 1\nmuted #666699"
-    expect receive("dark") == ""
-
-    expect send("ann", "SET base gap 1rem; SET dark muted ink") == "OK"
-    expect receive("sports") == "PATCH 1\ngap 1rem"
-    expect receive("dark") == "PATCH 2\nmuted #ffffff\ngap 1rem"
-  })
-}
-
-test "an edit that's refused, or that comes to the same result, sends nothing" {
-  with_site(() => {
-    expect send("sports", "WATCH sports muted gap") == "OK 2\nmuted #666666\ngap 8px"
-    expect send("ann", "SET sports gap scale(4px, 2)") == "OK"
-    expect send("ann", "SET base ink #000001") == "OK"
-    expect receive("sports") == "PATCH 1\nmuted #666667"
-
-    expect send("ann", "SET base ink #000002") == "OK"  // The blend rounds to the same color.
-    expect send("ann", "SET base ink #eee").starts_with("ERR contrast base:")
-    expect receive("sports") == ""
-  })
-}
-
-test "a rename sends nothing, and previews of the old name and the new both go on working" {
-  with_site(() => {
-    expect send("old", "WATCH dark ink muted") == "OK 2\nink #ffffff\nmuted #999999"
-    expect send("ann", "RENAME ink text") == "OK"
-    expect receive("old") == ""
-    expect send("fresh", "WATCH dark ink muted") == "OK 2\nink #ffffff\nmuted #999999"
-    expect send("new", "WATCH dark text") == "OK 1\ntext #ffffff"
-
-    expect send("ann", "SET dark text #ff0") == "OK"
-    expect receive("old") == "PATCH 2\nink #ffff00\nmuted #999900"
-    expect receive("new") == "PATCH 1\ntext #ffff00"
-
-    expect send("ann", "FORGET ink") == "OK"
-    expect receive("old") == "PATCH 1\nink unset"
-    expect receive("new") == ""
-  })
-}
-
-test "a name is unset until a value has it, and again once that's removed" {
-  with_site(() => {
-    expect send("dark", "WATCH dark link") == "OK 1\nlink unset"
-    expect send("ann", "COLOR link ink") == "OK"
-    expect receive("dark") == "PATCH 1\nlink #ffffff"
-    expect send("ann", "REMOVE link") == "OK"
-    expect receive("dark") == "PATCH 1\nlink unset"
-  })
-}
-
-test "a preview ends when its theme is removed" {
-  with_site(() => {
-    expect send("dark", "WATCH dark ink") == "OK 1\nink #ffffff"
-    expect send("ann", "REMOVE-THEME dark") == "OK"
-    expect receive("dark") == "GONE dark"
-    expect send("dark", "WATCH dark ink") == "ERR missing no theme is called dark"
-    expect send("ann", "THEME dark base") == "OK"
-    expect receive("dark") == ""
-  })
-}
-
-test "a preview goes on if its theme is removed and added again in one edit" {
-  with_site(() => {
-    expect send("dark", "WATCH dark ink gap") == "OK 2\nink #ffffff\ngap 8px"
-    expect send("ann", "REMOVE-THEME dark; THEME dark sports") == "OK"
-    expect receive("dark") == "PATCH 1\nink #000000"
-  })
-}
-
-test "a WATCH replaces the one before unless it's refused, and a preview can edit too" {
-  with_site(() => {
-    expect send("bo", "WATCH base ink") == "OK 1\nink #000000"
-    expect send("bo", "WATCH dark gap") == "OK 1\ngap 8px"
-    expect send("bo", "WATCH nope ink") == "ERR missing no theme is called nope"
-    expect send("bo", "SET base ink #111; SET base gap 9px") == "OK\nPATCH 1\ngap 9px"
-  })
-}
-
-test "a preview gets its patches after a day's silence, and while it's partway through a line" {
-  with_site(() => {
-    expect send("dark", "WATCH dark gap") == "OK 1\ngap 8px"
-    wait(24h)
-    expect write_bytes("dark", "PAI", 1s).bytes() == ""
-    expect send("bo", "SET base gap 9px") == "OK"
-    expect receive("dark") == "PATCH 1\ngap 9px"
-    expect send("dark", "RS") == "OK 1\nink paper 4.50"
-  })
-}
-
-// Adds sizes that follow `gap`, and returns a request to watch them. Each patch of them takes 35
-// KB, so a connection that isn't read is full after two.
-fn add_long_names() -> Text {
-  names = List.filled_by(500, i => "s{i}".pad_end(64, '_'))
-  expect send("ann", names.map(name => "SIZE {name} gap").join(";")) == "OK"
-  "WATCH dark {names.join(" ")}"
-}
-
-test "a preview that stops reading holds nobody up, and then skips to the latest values" {
-  with_site(() => {
-    watch = add_long_names()
-    first = send("slow", watch)
-    for size in 10..20 { expect send("ann", "SET base gap {size}px") == "OK" }
-
-    patches = receive("slow")
-    expect patches.count("PATCH") < 10
-    expect patched("{first}\n{patches}") == patched(send("fresh", watch))
-  })
-}
-
-test "a preview isn't sent an edit that couldn't be saved" {
-  with_site(() => {
-    expect send("dark", "WATCH dark gap") == "OK 1\ngap 8px"
-    set_disk_fault(:full)
-    expect send("ann", "SET base gap 9px") == unsaved
-    expect receive("dark") == ""
-    expect send("fresh", "WATCH dark gap") == "OK 1\ngap 8px"
-  })
-}
-
-// Applies a reply to WATCH and the patches after it, as a client would, and checks that each patch
-// changes every value that it names.
-fn patched(received: Str) -> Map<Text, Text> {
-  var shown = Map<Text, Text>()
-  for line in received.lines() {
-    [name, value] = line.words().list() else continue
-    if name is "OK" | "PATCH" { continue }
-    expect shown.put(name, value) != value
-  }
-
-  shown
-}
-
 test "a preview that opens while two people edit ends up matching a fresh one" {
   with_site(() => {
     watch = "WATCH sports ink muted gap"
@@ -257,104 +106,6 @@ test "a preview that opens while two people edit ends up matching a fresh one" {
   })
 }
 
-// ## Patterns
-
-test "a pattern stands for the names that begin with it, current and former, sorted by bytes" {
-  with_site(() => {
-    expect send("ann", "SIZE g_ 1px; SIZE g9 2px; SIZE g.x 3px; SIZE g-x 4px; RENAME g9 h") == "OK"
-    expect send("bo", "WATCH dark g*") == "OK 5\ng-x 4px\ng.x 3px\ng9 2px\ng_ 1px\ngap 8px"
-    expect send("bo", "WATCH dark g*") == send("cy", "WATCH dark g-x g.x g9 g_ gap")
-    expect send("bo", "WATCH dark gap* gaps* a*") == "OK 1\ngap 8px"
-    expect send("bo", "WATCH dark z*") == "OK 0"
-  })
-}
-
-test "a name that's covered twice has one line, at its first place" {
-  with_site(() => {
-    expect send("bo", "WATCH dark paper m* nope * ink m*")
-      == "OK 5\npaper #000000\nmuted #999999\nnope unset\ngap 8px\nink #ffffff"
-  })
-}
-
-test "a pattern can have all 64 bytes of a name before its star, and no more" {
-  with_site(() => {
-    name = "a".repeat(64)
-    expect send("ann", "SIZE {name} 1px") == "OK"
-    expect send("bo", "WATCH dark {name}*") == "OK 1\n{name} 1px"
-    expect send("bo", "WATCH dark {name}a*") == "ERR syntax expected a name or nothing before *"
-  })
-}
-
-test "a star anywhere else is refused, and the last watch goes on" {
-  with_site(() => {
-    expect send("bo", "WATCH dark g*") == "OK 1\ngap 8px"
-    for word in ["**", "g**", "*g", "g*p", "g*p*", "9*", ".*", "G*", "é*", "g*;"] {
-      expect send("bo", "WATCH dark ink {word}").starts_with("ERR syntax ")
-    }
-
-    for line in [
-      "WATCH *",
-      "WATCH * ink",
-      "SHOW d*",
-      "ORDER *",
-      "CLASHES *",
-      "THEMES *",
-      "SIZE a* 1px",
-      "SIZE a g*",
-      "SIZE a scale(g*, 2)",
-      "SIZE a scale(gap, 2*)",
-      "SET * gap 1px",
-      "SET dark g* 1px",
-      "INHERIT dark *",
-      "RENAME g* a",
-      "RENAME gap a*",
-      "FORGET *",
-      "REMOVE *",
-      "THEME a *",
-      "PARENTS dark s*",
-      "REMOVE-THEME s*",
-      "PAIR i* paper",
-      "PAIR ink paper 7*",
-      "UNPAIR ink *",
-    ] {
-      expect send("bo", line).starts_with("ERR syntax ")
-    }
-
-    expect send("bo", "SET base gap 9px") == "OK\nPATCH 1\ngap 9px"
-    expect send("bo", each("WATCH* dark ink", "*1")) == "ERR unknown that isn't a command"
-  })
-}
-
-test "a pattern follows names that are added, renamed, forgotten and removed" {
-  with_site(() => {
-    expect send("bo", "WATCH dark btn.*") == "OK 0"
-    for (line, news) in [
-      ("COLOR btn.bg ink; SIZE btn 1px; SIZE btn-x 1px", "PATCH 1\nbtn.bg #ffffff"),
-      ("RENAME gap btn.pad", "PATCH 1\nbtn.pad 8px"),
-      ("RENAME btn.pad pad", ""),
-      ("SET base pad 9px", "PATCH 1\nbtn.pad 9px"),
-      ("FORGET btn.pad", "PATCH 1\nbtn.pad unset"),
-      ("SET base pad 7px; SIZE btn.tmp 1px; REMOVE btn.tmp", ""),
-      ("REMOVE btn.bg", "PATCH 1\nbtn.bg unset"),
-      ("SIZE btn.bg pad", "PATCH 1\nbtn.bg 7px"),
-      ("REMOVE-THEME dark", "GONE dark"),
-    ] {
-      expect send("ann", line) == "OK"
-      expect receive("bo") == news
-    }
-  })
-}
-
-test "a patch is in the order of the words, even for names that come and go" {
-  with_site(() => {
-    expect send("ann", "SIZE s2 gap; SIZE s4 gap") == "OK"
-    expect send("bo", "WATCH dark z s* gap") == "OK 4\nz unset\ns2 8px\ns4 8px\ngap 8px"
-    expect send("bo", "SIZE s3 gap; SIZE s1 gap; REMOVE s2; SIZE z gap; SET base gap 1px")
-      == "OK\nPATCH 6\nz 1px\ns1 1px\ns2 unset\ns3 1px\ns4 1px\ngap 1px"
-    expect send("bo", "SET base gap 2px") == "OK\nPATCH 5\nz 2px\ns1 2px\ns3 2px\ns4 2px\ngap 2px"
-  })
-}
-
 test "a pattern that opens while two people add and remove names ends up matching a fresh one" {
   with_site(() => {
     requests = [
@@ -368,35 +119,6 @@ test "a pattern that opens while two people add and remove names ends up matchin
     expect fresh == "OK 2\ns1 1px\ns3 2px"
     shown = patched("{replies[0]}\n{receive("sports")}")
     expect shown.filter((_, value) => value != "unset") == patched(fresh)
-  })
-}
-
-const too_many = "ERR full a watch can have 5000 words"
-
-// Asks for this many names that no value has.
-fn unset_names(count: Size) -> Text { List.filled_by(count, i => "n{i}").join(" ") }
-
-test "a watch can have 5,000 words and no more, however many names they come to" {
-  with_site(() => {
-    expect send("bo", "WATCH dark{" g*".repeat(5_000)}") == "OK 1\ngap 8px"
-    expect send("bo", "WATCH dark{" z*".repeat(5_001)}") == too_many
-    expect send("bo", "WATCH nope * {unset_names(4_997)}") == "ERR missing no theme is called nope"
-    expect send("bo", "SET base gap 9px; SET dark ink #eee") == "OK\nPATCH 1\ngap 9px"
-    expect send("bo", "WATCH dark * gap i* {unset_names(4_996)}").starts_with("OK 5000\n")
-    expect send("bo", "WATCH dark * {unset_names(4_999)}").starts_with("OK 5003\n")
-  })
-}
-
-test "a watch that grows past 5,000 names is still patched, and matches a fresh one" {
-  with_site(() => {
-    watch = "WATCH dark * {unset_names(4_996)}"
-    first = send("bo", watch)
-    expect first.starts_with("OK 5000\n")
-    expect send("ann", "RENAME gap space") == "OK"
-    expect receive("bo") == "PATCH 1\nspace 8px"
-    expect patched(send("fresh", watch)) == patched("{first}\nspace 8px")
-    expect send("ann", "SET base gap 9px") == "OK"
-    expect receive("bo") == "PATCH 2\ngap 9px\nspace 9px"
   })
 }
 
@@ -573,7 +295,8 @@ fn reload_after_a_rename() {
   lines = gallery("WATCH base *").strip_prefix("OK 5000 / ") else panic("expected 5,000 names")
   expect_news("RENAME s1 u1", "PATCH 1 / u1 1px")
   expect send("reloaded", "WATCH base *").replace("\n", " / ") == "OK 5001 / {lines} / u1 1px"
-  expect send("reloaded", "WATCH base{" ink".repeat(5_001)}") == too_many
+  expect send("reloaded", "WATCH base{" ink".repeat(5_001)}")
+    == "ERR full a watch can have 5000 words"
 }
 
 test "a gallery watches those themes by patterns" {

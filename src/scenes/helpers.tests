@@ -29,3 +29,41 @@ pub fn restart(stop: Stop) {
 
   start([])
 }
+
+// Sends each line as an edit of its own, which has to be accepted.
+pub fn apply(lines: [Str]) {
+  for line in lines { expect send("ann", line) == "OK" }
+}
+
+// Starts with three colors and a size, and the themes sports and dark.
+pub fn with_site(scenario: fn()) {
+  with_server(() => {
+    apply([
+      "COLOR ink #000; COLOR paper #fff; COLOR muted blend(ink, paper, 40%); PAIR ink paper",
+      "SIZE gap 8px; THEME sports base; THEME dark base; SET dark ink #fff; SET dark paper #000",
+    ])
+
+    scenario()
+  })
+}
+
+// Adds sizes to that site that follow `gap`, and returns a request to watch them. Each patch of
+// them takes 35 KB, so a connection that isn't read is full after two.
+pub fn add_long_names() -> Text {
+  names = List.filled_by(500, i => "s{i}".pad_end(64, '_'))
+  expect send("ann", names.map(name => "SIZE {name} gap").join(";")) == "OK"
+  "WATCH dark {names.join(" ")}"
+}
+
+// Applies a reply to WATCH and the patches after it, as a client would, and checks that each patch
+// changes every value that it names.
+pub fn patched(received: Str) -> Map<Text, Text> {
+  var shown = Map<Text, Text>()
+  for line in received.lines() {
+    [name, value] = line.words().list() else continue
+    if name is "OK" | "PATCH" { continue }
+    expect shown.put(name, value) != value
+  }
+
+  shown
+}
