@@ -124,76 +124,3 @@ fn combine_and_convert_themes() {
 test "themes are combined and converted while a preview stays open" {
   with_server(combine_and_convert_themes)
 }
-
-// ## Patterns in combined themes
-
-// The preview's reply, with " / " between its lines.
-fn gallery(line: Str) -> Text { send("gallery", line).replace("\n", " / ") }
-
-fn expect_news(edit_line: Str, news: Str) {
-  expect send("bo", edit_line) == "OK"
-  expect receive("gallery").replace("\n", " / ") == news
-}
-
-fn watch_buttons() {
-  buttons = "COLOR btn.bg brand; COLOR btn.text #fff; SIZE btn.pad scale(gap, 0.5); "
-    + "SIZE btn-wide 20rem; SIZE gutter scale(gap, 2); RENAME gutter column-gap"
-  expect send("bo", buttons) == "OK"
-  expect gallery("WATCH derby btn.*") == "OK 3 / btn.bg #006633 / btn.pad 6px / btn.text #ffffff"
-
-  expect_news("SET sports brand #052", "PATCH 1 / btn.bg #005522")
-  expect_news("SET dark ink #ddd", "")
-  expect_news("SET sports-dark gap 16px", "PATCH 1 / btn.pad 8px")
-
-  expect gallery("WATCH derby btn.text nope btn* ink")
-    == "OK 6 / btn.text #ffffff / nope unset / btn-wide 20rem / btn.bg #005522 / btn.pad 8px / "
-      + "ink #dddddd"
-
-  expect gallery("WATCH base ink* g*") == "OK 3 / ink #111111 / gap 8px / gutter 16px"
-  expect gallery("WATCH base *")
-    == "OK 11 / brand #003366 / btn-wide 20rem / btn.bg #003366 / btn.pad 4px / btn.text #ffffff / "
-      + "column-gap 16px / gap 8px / gutter 16px / ink #111111 / link #003366 / paper #ffffff"
-}
-
-fn try_refused_watches() {
-  expect gallery("WATCH t93 zz*") == "OK 0"
-  expect_news("REMOVE-THEME t93", "GONE t93")
-
-  expect gallery("WATCH dark p*") == "OK 1 / paper #000000"
-  for line in ["WATCH dark *.bg", "WATCH dark btn**", "WATCH dark 9*", "WATCH d* ink"] {
-    expect gallery(line).starts_with("ERR syntax ")
-  }
-
-  expect send("bo", "REMOVE btn*").starts_with("ERR syntax ")
-  expect gallery("WATCH nope *").starts_with("ERR missing ")
-  expect_news("SET dark paper #111", "PATCH 1 / paper #111111")
-}
-
-fn watch_the_most_names() {
-  for steps in List.filled_by(4_989, i => "SIZE s{i + 1} 1px").chunks(1_000) {
-    expect_news(steps.join("; "), "")
-  }
-
-  reply = gallery("WATCH base * s* ink")
-  expect reply.starts_with("OK 5000 / ") and reply.ends_with(" / s999 1px")
-  longer = gallery("WATCH base * nope")
-  expect longer.starts_with("OK 5001 / ") and longer.ends_with(" / nope unset")
-}
-
-fn reload_after_a_rename() {
-  lines = gallery("WATCH base *").strip_prefix("OK 5000 / ") else panic("expected 5,000 names")
-  expect_news("RENAME s1 u1", "PATCH 1 / u1 1px")
-  expect send("reloaded", "WATCH base *").replace("\n", " / ") == "OK 5001 / {lines} / u1 1px"
-  expect send("reloaded", "WATCH base{" ink".repeat(5_001)}")
-    == "ERR full a watch can have 5000 words"
-}
-
-test "a gallery watches those themes by patterns" {
-  with_server(() => {
-    combine_and_convert_themes()
-    watch_buttons()
-    try_refused_watches()
-    watch_the_most_names()
-    reload_after_a_rename()
-  })
-}

@@ -30,7 +30,7 @@ pub fn restart(stop: Stop) {
   start([])
 }
 
-// Sends each line as an edit of its own, which has to be accepted.
+// Has ann send each line as an edit of its own, which has to be accepted.
 pub fn apply(lines: [Str]) {
   for line in lines { expect send("ann", line) == "OK" }
 }
