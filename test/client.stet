@@ -83,3 +83,9 @@ pub fn expect_text(edit client: Connection, expected: Str) {
 pub fn expect_bytes(edit client: Connection, expected: [u8]) {
   if client.read_exact(expected.size) != expected { panic("a reply had the wrong bytes") }
 }
+
+// Not one more byte may arrive first.
+pub fn expect_closed(edit client: Connection) {
+  more = client.read_some(100) catch :closed { return }
+  panic("the connection stayed open, and sent {more.utf8_lossy()}")
+}

@@ -4,14 +4,11 @@ import random
 import settings
 import tasks
 import server/listener { Connection }
-import ./client { ask, expect_line, expect_text, memory, read_line, with_clients, with_server }
+import ./client {
+  ask, expect_closed, expect_line, expect_text, memory, read_line, with_clients, with_server,
+}
 
 const busy = "ERR busy the server has no room for this connection"
-
-fn expect_closed(edit client: Connection) {
-  line = read_line(edit client) catch :closed { return }
-  panic("the connection stayed open, and sent {line}")
-}
 
 // Sends an edit on a new connection, and returns whether it was made.
 fn try_edit(port: net.Port, line: Str) -> Bool {
@@ -43,6 +40,13 @@ fn patch_repeated_words(edit preview: Connection, edit editor: Connection) {
   expect_text(edit preview, "PATCH 2\ns0 3px\ns0.new 3px\n")
 }
 
+// The quota is checked at each step, and not just of the outcome.
+fn replace_a_value(edit editor: Connection) {
+  ask(edit editor, "SIZE extra 1px; REMOVE s1", "ERR full there can be 5000 values")
+  ask(edit editor, "REMOVE s1; SIZE extra 1px", "OK")
+  ask(edit editor, "REMOVE extra; SIZE s1 1px", "OK")  // The crowds set s1.
+}
+
 fn edit_alone(port: net.Port) {
   (was_set, was_removed) = with_server(port, [memory("64M")], () => {
     with_clients(port, 1, clients => build_site(edit clients[0]))
@@ -59,6 +63,7 @@ fn edit_alone(port: net.Port) {
     )
     ask(edit clients[1], "SET base s0 3px", "OK")
     patch_repeated_words(edit clients[2], edit clients[1])
+    replace_a_value(edit clients[1])
   }))
 }
 

@@ -1,9 +1,22 @@
-// Pipes listings and edits into a server that has too little memory for all the listings at once.
+// Pipes in requests, and closes the sending side: first one of each kind, and then listings and
+// edits from a crowd, to a server that has too little memory for all the listings at once.
+import io
 import net
 import settings
 import tasks
 import server/listener { Connection }
-import ./client { apply, expect_line, expect_text, listing, memory, with_clients, with_server }
+import ./client {
+  apply, ask, expect_bytes, expect_closed, expect_line, expect_text, listing, memory, with_clients,
+  with_server,
+}
+
+fn pipe_each_kind(edit editor: Connection, edit client: Connection) {
+  ask(edit editor, "COLOR text #111; THEME dark base", "OK")
+  client.send("THEME print dark\nWATCH print text\nCLASHES print\nREMOVE-THEME print\nORDER dark\n")
+  Net.shutdown(client.socket)
+  expect_bytes(edit client, "OK\nOK 1\ntext #111111\nOK 0\nOK\nGONE print\nOK 2\ndark\nbase\n")
+  expect_closed(edit client)
+}
 
 const names = List.filled_by(4_999, i => "s{i}")
 
@@ -24,6 +37,11 @@ fn show_and_set(edit clients: [Connection]) {
 
 fn main() {
   port = settings.port("PORT") else panic("PORT isn't set")
+  with_server(port, [], () => {
+    with_clients(port, 2, clients => pipe_each_kind(edit clients[0], edit clients[1]))
+  })
+
+  io.remove_tree("data")
   with_server(port, [], () => with_clients(port, 1, clients => build_site(edit clients[0])))
   for limit in [memory("256M"), memory("64M")] {
     with_server(port, [limit], () => with_clients(port, 30, clients => show_and_set(edit clients)))

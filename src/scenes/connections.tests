@@ -1,6 +1,6 @@
 // How lines are read, and when a connection is closed.
 import server/scenarios { checkpoint, send_sigterm, set_disk_fault, wait, write_bytes }
-import ./helpers { add_long_names, send, with_server, with_site }
+import ./helpers { add_long_names, apply, send, with_server, with_site }
 
 with scenarios
 
@@ -21,6 +21,16 @@ test "a refusal keeps the connection, but a line that isn't a command closes it"
     expect reply.bytes() == "ERR unknown that isn't a command\n"
     expect reply.is_closed()
     expect send("bo", "SHOW base") == "OK 0"
+  })
+}
+
+test "a later step that isn't a command closes the connection too, and no step is taken" {
+  with_server(() => {
+    apply(["COLOR ink #111; COLOR paper #fff; SIZE gap 0px; PAIR ink paper; THEME dark base"])
+    reply = write_bytes("ann", "SET base gap 1px; set base ink #000\n", 1s)
+    expect reply.bytes() == "ERR unknown that isn't a command\n"
+    expect reply.is_closed()
+    expect send("bo", "WATCH dark gap ink paper") == "OK 3\ngap 0px\nink #111111\npaper #ffffff"
   })
 }
 

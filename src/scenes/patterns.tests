@@ -1,6 +1,6 @@
 // What a preview that has patterns is sent.
 import server/scenarios
-import ./helpers { patched, receive, send, with_site }
+import ./helpers { apply, patched, receive, send, with_server, with_site }
 
 with scenarios
 
@@ -126,5 +126,27 @@ test "a watch that grows past 5,000 names is still patched, and matches a fresh 
     expect patched(send("fresh", watch)) == patched("{first}\nspace 8px")
     expect send("ann", "SET base gap 9px") == "OK"
     expect receive("bo") == "PATCH 2\ngap 9px\nspace 9px"
+  })
+}
+
+test "a watch needs a word, and its words are counted before any of them is read" {
+  with_server(() => {
+    expect send("bo", "WATCH base")
+      == "ERR syntax WATCH takes a theme and names, on a line of its own"
+    expect send("bo", "WATCH base 9*{" a".repeat(5_000)}") == too_many
+    expect send("bo", "WATCH base 9*{" a".repeat(4_999)}")
+      == "ERR syntax expected a name or nothing before *"
+  })
+}
+
+test "a removed value's names are all sent as unset, and a fresh watch has only the plain one" {
+  with_site(() => {
+    apply(["SET dark gap 0em"])
+    expect send("bo", "WATCH dark space g*") == "OK 2\nspace unset\ngap 0em"
+    apply(["RENAME gap space"])
+    expect receive("bo") == "PATCH 1\nspace 0em"
+    apply(["REMOVE gap"])
+    expect receive("bo") == "PATCH 2\nspace unset\ngap unset"
+    expect send("fresh", "WATCH dark space g*") == "OK 1\nspace unset"
   })
 }

@@ -1,6 +1,6 @@
 // What a preview of plain names is sent.
 import server/scenarios { set_disk_fault, wait, write_bytes }
-import ./helpers { add_long_names, patched, receive, send, unsaved, with_site }
+import ./helpers { add_long_names, apply, patched, receive, send, unsaved, with_server, with_site }
 
 with scenarios
 
@@ -118,5 +118,36 @@ test "a preview isn't sent an edit that couldn't be saved" {
     expect send("ann", "SET base gap 9px") == unsaved
     expect receive("dark") == ""
     expect send("fresh", "WATCH dark gap") == "OK 1\ngap 8px"
+  })
+}
+
+// Starts with a preview, on the connection "dark", of a theme that overrides nothing.
+fn with_plain_preview(scenario: fn()) {
+  with_server(() => {
+    apply(["COLOR ink #111; COLOR paper #fff; SIZE gap 0px; PAIR ink paper; THEME dark base"])
+    expect send("dark", "WATCH dark gap ink paper") == "OK 3\ngap 0px\nink #111111\npaper #ffffff"
+    scenario()
+  })
+}
+
+test "a zero is sent when its unit changes, but not its sign, or if it's only changed back" {
+  with_plain_preview(() => {
+    for (line, news) in [
+      ("SET base gap 9px; SET base gap 0px", ""),
+      ("SET dark gap 0em", "PATCH 1\ngap 0em"),
+      ("SET dark gap scale(-3em, 0)", ""),
+    ] {
+      apply([line])
+      expect receive("dark") == news
+    }
+  })
+}
+
+test "a preview follows a name to a new value, while the pair stays with the old one" {
+  with_plain_preview(() => {
+    apply(["RENAME ink text; FORGET ink; COLOR ink #fff"])
+    expect receive("dark") == "PATCH 1\nink #ffffff"
+    expect send("ann", "PAIRS") == "OK 1\ntext paper 4.50"
+    expect send("ann", "FORMER") == "OK 0"
   })
 }
