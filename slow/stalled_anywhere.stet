@@ -1,6 +1,5 @@
 // Has most of a full house stop reading at each kind of large reply, and then at a mix of them.
 import random
-import settings
 import server/listener { Connection }
 import ../test/client { read_message }
 import ../test/full_house { chain, expect_patches, save_site, theme_of, with_full_house }
@@ -50,10 +49,9 @@ fn stall_on(edit editor: Connection, edit clients: [Connection], choices: [Text]
 }
 
 fn main() {
-  port = settings.port("PORT") else panic("PORT isn't set")
-  save_site(port)
+  save_site()
   for choices in requests.map(request => copy [request][..]) + [requests] {
     Log.line("stalling on {choices.map(request => request.first_bytes(12))}")
-    with_full_house(port, (editor, clients) => stall_on(edit editor, edit clients, choices))
+    with_full_house((editor, clients) => stall_on(edit editor, edit clients, choices))
   }
 }

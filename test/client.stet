@@ -1,43 +1,7 @@
-// Lets a script start the built server and talk to it.
-import exec
-import net
-import sockets { Sockets }
+// Lets a script talk to the server, and check its replies.
 import server/listener { Connection }
 
-pub fn memory(limit: Setting) -> exec.EnvVar { exec.EnvVar { name: "STET_MEMORY", value: limit } }
-
-pub fn with_server<R, E>(
-  port: net.Port,
-  variables: List<exec.EnvVar>,
-  scenario: fn() -> R fails E,
-) -> R {
-  program = Env.get("PROGRAM") else panic("PROGRAM isn't set")
-  command = exec.any_program(program, ["--listen", "127.0.0.1:{port}"])
-  start = exec.Start { output: :pipe, error: :inherit, settings: variables }
-  :started(server) = exec.start(command, start) else panic("the server didn't start")
-  if Exec.stream(server, :output)?.next() is none { panic("the server didn't start") }
-
-  outcome = scenario()
-  if exec.stop(server, :term, 20s) is not :exited(0) { panic("the server didn't stop cleanly") }
-  outcome
-}
-
-pub fn with_clients<R, E>(
-  port: net.Port,
-  count: Size,
-  scenario: fn(edit List<Connection>) -> R fails E,
-) -> R {
-  sockets = List.filled_by(count, _ => net.connect("127.0.0.1", port))
-  var clients = sockets.map(socket => listener.wrap_outgoing(socket.id(), 60s))
-  scenario(edit clients)
-}
-
-// Otherwise the system may grow the buffer to hold all that a stalled client is sent.
-pub fn fix_buffer_size(client: Connection) {
-  if Sockets.set_option(client.socket, :receive_buffer, :number(64 << 10)) is not :done {
-    panic("a buffer's size can't be set")
-  }
-}
+pub const busy = "ERR busy the server has no room for this connection"
 
 pub fn read_line(edit client: Connection) -> Text { client.read_line(1 << 20).utf8_lossy() }
 

@@ -1,17 +1,13 @@
 // Gives every value as many former names as it may have, while a preview watches them by a pattern.
-import net
-import settings
-import server/listener
-import ./client { ask, expect_line, memory, with_server }
+import server/listener { Connection }
+import ./client { ask, expect_line }
+import ./server { with_clients, with_server }
 
 fn suffix(round: Int) -> Text {
   if round == 0 { "" } else { round.zero_pad(2) }
 }
 
-fn watch_the_most_names(port: net.Port) {
-  sockets = [net.connect("127.0.0.1", port), net.connect("127.0.0.1", port)]
-  var editor = listener.wrap_outgoing(sockets[0].id(), 60s)
-  var preview = listener.wrap_outgoing(sockets[1].id(), 60s)
+fn watch_the_most_names(edit editor: Connection, edit preview: Connection) {
   stem = "s".repeat(58)
   ask(edit preview, "WATCH base *", "OK 0")
   for round in 0..=16 {
@@ -38,7 +34,7 @@ fn watch_the_most_names(port: net.Port) {
 }
 
 fn main() {
-  port = settings.port("PORT") else panic("PORT isn't set")
-  little_memory = memory("256M")
-  with_server(port, [little_memory], () => watch_the_most_names(port))
+  with_server("256M", () => {
+    with_clients(2, clients => watch_the_most_names(edit clients[0], edit clients[1]))
+  })
 }

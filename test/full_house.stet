@@ -1,8 +1,8 @@
 // Fills a server that has the largest site, and the 1 GB that README.md asks for.
-import net
 import server/listener { Connection }
-import ./client { ask, expect_text, fix_buffer_size, listing, memory, with_clients, with_server }
+import ./client { ask, expect_text, listing }
 import ./largest_site { build_site, name, token_count }
+import ./server { with_client, with_crowd, with_server }
 
 pub const preview_count = 510
 pub const chain = List.filled_by(token_count - 1, name)
@@ -13,15 +13,11 @@ pub fn theme_of(index: Int) -> Text {
   if index % 100 == 0 { "base" } else { "t{index % 100}" }
 }
 
-pub fn with_full_house<E>(
-  port: net.Port,
-  scenario: fn(edit Connection, edit [Connection]) fails E,
-) {
-  with_server(port, [memory("1G")], () => with_clients(port, 1 + preview_count, clients => {
-    for client in clients { fix_buffer_size(client) }
-    ask(edit clients[0], "SET base {name(0)} #000", "OK")
+pub fn with_full_house<E>(scenario: fn(edit Connection, edit [Connection]) fails E) {
+  with_crowd("1G", 1 + preview_count, clients => {
+    ask(edit clients[0], "SET base {name(0)} #000", "OK")  // An earlier house may have changed it.
     scenario(edit clients[0], edit clients[1..])
-  }))
+  })
 }
 
 pub fn watch_plain_names(edit previews: [Connection]) {
@@ -41,8 +37,6 @@ pub fn expect_patches(edit editor: Connection, edit readers: [Connection], edit_
   }
 }
 
-pub fn save_site(port: net.Port) {
-  with_server(port, [memory("1G")], () => {
-    with_clients(port, 1, clients => build_site(edit clients[0]))
-  })
+pub fn save_site() {
+  with_server("1G", () => with_client(editor => build_site(edit editor)))
 }

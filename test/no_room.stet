@@ -1,23 +1,18 @@
 // Edits a site that the server has too little memory for.
-import net
 import random
-import settings
 import tasks
 import server/listener { Connection }
-import ./client {
-  ask, expect_closed, expect_line, expect_text, memory, read_line, with_clients, with_server,
-}
-
-const busy = "ERR busy the server has no room for this connection"
+import ./client { ask, busy, expect_closed, expect_line, expect_text, read_line }
+import ./server { with_client, with_clients, with_server }
 
 // Sends an edit on a new connection, and returns whether it was made.
-fn try_edit(port: net.Port, line: Str) -> Bool {
-  with_clients(port, 1, clients => {
-    clients[0].send("{line}\n")
-    reply = read_line(edit clients[0])
+fn try_edit(line: Str) -> Bool {
+  with_client(editor => {
+    editor.send("{line}\n")
+    reply = read_line(edit editor)
     if reply == "OK" { return true }
     if reply != busy { panic("an edit was answered {reply}") }
-    expect_closed(edit clients[0])
+    expect_closed(edit editor)
     false
   })
 }
@@ -27,8 +22,8 @@ fn build_site(edit editor: Connection) {
     ask(edit editor, steps.join(";"), "OK")
   }
 
-  chain = List.filled_by(98, i => "THEME t{i + 2} t{i + 1}")
-  ask(edit editor, "THEME t1 base;{chain.join(";")}", "OK")
+  themes = List.filled_by(98, i => "THEME t{i + 2} t{i + 1}")
+  ask(edit editor, "THEME t1 base;{themes.join(";")}", "OK")
 }
 
 fn patch_repeated_words(edit preview: Connection, edit editor: Connection) {
@@ -47,13 +42,13 @@ fn replace_a_value(edit editor: Connection) {
   ask(edit editor, "REMOVE extra; SIZE s1 1px", "OK")  // The crowds set s1.
 }
 
-fn edit_alone(port: net.Port) {
-  (was_set, was_removed) = with_server(port, [memory("64M")], () => {
-    with_clients(port, 1, clients => build_site(edit clients[0]))
-    (try_edit(port, "SET base s0 2px"), try_edit(port, "REMOVE-THEME t99"))
+fn edit_alone() {
+  (was_set, was_removed) = with_server("64M", () => {
+    with_client(editor => build_site(edit editor))
+    (try_edit("SET base s0 2px"), try_edit("REMOVE-THEME t99"))
   })
 
-  with_server(port, [memory("256M")], () => with_clients(port, 3, clients => {
+  with_server("256M", () => with_clients(3, clients => {
     ask(edit clients[0], "WATCH base s0", "OK 1")
     expect_line(edit clients[0], if was_set { "s0 2px" } else { "s0 1px" })
     ask(
@@ -72,20 +67,20 @@ const edit_count = 64
 
 // Each edit sets a different value. Spaces make some so long that there may be no room to read
 // them.
-fn edit_in_a_crowd(port: net.Port, limit: Setting, size: Str) -> List<Bool> {
+fn edit_in_a_crowd(memory: Setting, size: Str) -> List<Bool> {
   var rng = random.new(1)
   lengths = List.filled_by(edit_count, _ => 512 << rng.below(11))
-  made = with_server(port, [memory(limit)], () => {
+  made = with_server(memory, () => {
     tasks.map_index(edit_count, max_tasks: editor_count, i => {
-      try_edit(port, "SET base s{i} {size}".pad_end(lengths[i]))
+      try_edit("SET base s{i} {size}".pad_end(lengths[i]))
     })
   })
 
-  with_server(port, [memory("256M")], () => with_clients(port, 1, clients => {
+  with_server("256M", () => with_client(preview => {
     names = List.filled_by(edit_count, i => "s{i}")
-    ask(edit clients[0], "WATCH base {names.join(" ")}", "OK {edit_count}")
+    ask(edit preview, "WATCH base {names.join(" ")}", "OK {edit_count}")
     for i, name in names {
-      has_size = read_line(edit clients[0]) == "{name} {size}"
+      has_size = read_line(edit preview) == "{name} {size}"
       if has_size != made[i] { panic("{name} isn't as its edit's reply said") }
     }
   }))
@@ -94,12 +89,11 @@ fn edit_in_a_crowd(port: net.Port, limit: Setting, size: Str) -> List<Bool> {
 }
 
 fn main() {
-  port = settings.port("PORT") else panic("PORT isn't set")
-  edit_alone(port)
+  edit_alone()
 
-  made = edit_in_a_crowd(port, "56M", "4px")
-    + edit_in_a_crowd(port, "64M", "5px")
-    + edit_in_a_crowd(port, "96M", "6px")
-    + edit_in_a_crowd(port, "160M", "7px")
+  made = edit_in_a_crowd("56M", "4px")
+    + edit_in_a_crowd("64M", "5px")
+    + edit_in_a_crowd("96M", "6px")
+    + edit_in_a_crowd("160M", "7px")
   if not made.has(true) or not made.has(false) { panic("some edits should fit, and some not") }
 }

@@ -1,7 +1,7 @@
 // Times patches to previews of many plain names, with and without a pattern among them.
-import settings
 import server/listener { Connection }
-import ./client { apply, ask, expect_text, listing, with_clients, with_server }
+import ./client { apply, ask, expect_text, listing }
+import ./server { with_clients, with_server }
 
 const names = List.filled_by(4_990, i => "s{i}")
 
@@ -47,6 +47,5 @@ fn compare(edit clients: [Connection]) {
 }
 
 fn main() {
-  port = settings.port("PORT") else panic("PORT isn't set")
-  with_server(port, [], () => with_clients(port, 201, clients => compare(edit clients)))
+  with_server(() => with_clients(201, clients => compare(edit clients)))
 }

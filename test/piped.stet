@@ -1,14 +1,10 @@
 // Pipes in requests, and closes the sending side: first one of each kind, and then listings and
 // edits from a crowd, to a server that has too little memory for all the listings at once.
 import io
-import net
-import settings
 import tasks
 import server/listener { Connection }
-import ./client {
-  apply, ask, expect_bytes, expect_closed, expect_line, expect_text, listing, memory, with_clients,
-  with_server,
-}
+import ./client { apply, ask, expect_bytes, expect_closed, expect_line, expect_text, listing }
+import ./server { with_client, with_clients, with_server }
 
 fn pipe_each_kind(edit editor: Connection, edit client: Connection) {
   ask(edit editor, "COLOR text #111; THEME dark base", "OK")
@@ -18,6 +14,7 @@ fn pipe_each_kind(edit editor: Connection, edit client: Connection) {
   expect_closed(edit client)
 }
 
+const memories: List<Setting> = ["256M", "64M"]
 const names = List.filled_by(4_999, i => "s{i}")
 
 fn build_site(edit editor: Connection) { apply(edit editor, names.map(name => "SIZE {name} 2px")) }
@@ -36,14 +33,13 @@ fn show_and_set(edit clients: [Connection]) {
 }
 
 fn main() {
-  port = settings.port("PORT") else panic("PORT isn't set")
-  with_server(port, [], () => {
-    with_clients(port, 2, clients => pipe_each_kind(edit clients[0], edit clients[1]))
+  with_server(() => {
+    with_clients(2, clients => pipe_each_kind(edit clients[0], edit clients[1]))
   })
 
   io.remove_tree("data")
-  with_server(port, [], () => with_clients(port, 1, clients => build_site(edit clients[0])))
-  for limit in [memory("256M"), memory("64M")] {
-    with_server(port, [limit], () => with_clients(port, 30, clients => show_and_set(edit clients)))
+  with_server(() => with_client(editor => build_site(edit editor)))
+  for memory in memories {
+    with_server(memory, () => with_clients(30, clients => show_and_set(edit clients)))
   }
 }

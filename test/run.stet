@@ -1,32 +1,23 @@
 // Runs the built server over real sockets, with every quota full, and then restarts it, also with
 // little memory. It starts in an empty folder, with the program's path in PROGRAM and a free port
 // in PORT.
-import net
 import random
-import settings
 import tasks
 import server/listener { Connection }
-import ./client {
-  apply, ask, expect_line, memory, expect_text, read_line, read_message, with_clients, with_server,
-}
+import ./client { ask, busy, expect_line, expect_text, read_line, read_message }
 import ./largest_site { build_site, expect_chain, name, token_count, watch_everything }
+import ./server { with_client, with_clients, with_server }
 
 const preview_count = 100
 
 // ## The largest site
 
-fn edit_under_load(port: net.Port) {
-  var sockets = List<net.Conn>()
-  for _ in 0..=preview_count { sockets.push(net.connect("127.0.0.1", port)) }
-  var editor = listener.wrap_outgoing(sockets[0].id(), 60s)
+fn edit_under_load(edit editor: Connection, edit previews: [Connection]) {
   add_dense_themes(edit editor)
   build_site(edit editor)
 
-  var previews = List<Connection>()
-  for i in 0..preview_count {
-    var preview = listener.wrap_outgoing(sockets[i + 1].id(), 60s)
+  for i, edit preview in previews {
     watch_everything(edit preview, if i == 0 { "base" } else { "t{i}" }, "#000000")
-    previews.push(preview)
   }
 
   ask(edit editor, "SET base {name(0)} #123456", "OK")
@@ -61,9 +52,7 @@ fn add_dense_themes(edit editor: Connection) {
 }
 
 // Makes the four themes that override the whole chain into branches, which all the rest combine.
-fn combine_themes(port: net.Port) {
-  socket = net.connect("127.0.0.1", port)
-  var editor = listener.wrap_outgoing(socket.id(), 60s)
+fn combine_themes(edit editor: Connection) {
   steps = List.filled_by(1_000, i => {
     theme = i % 99 + 1
     "PARENTS t{theme} {if theme <= 4 { "base" } else { parents_of(theme) }}"
@@ -90,10 +79,7 @@ fn sorted_chain() -> List<Text> { List.filled_by(token_count - 1, name).sorted()
 
 // The first preview has as many of the longest patterns as it may, the second repeats the
 // widest, and the third has one of each length.
-fn watch_by_patterns(port: net.Port) {
-  var sockets = List<net.Conn>()
-  for _ in 0..4 { sockets.push(net.connect("127.0.0.1", port)) }
-  var clients = sockets.map(socket => listener.wrap_outgoing(socket.id(), 60s))
+fn watch_by_patterns(edit editor: Connection, edit previews: [Connection]) {
   names = sorted_chain() + ["paper"]
   requests = [
     names.map(each => "{each}*").join(" "),
@@ -102,19 +88,19 @@ fn watch_by_patterns(port: net.Port) {
   ]
 
   for i, words in requests {
-    ask(edit clients[i], "WATCH t99 {words}", "OK {token_count}")
+    ask(edit previews[i], "WATCH t99 {words}", "OK {token_count}")
     for each in names {
-      expect_line(edit clients[i], "{each} {if each == "paper" { "#fefefe" } else { "#111111" }}")
+      expect_line(edit previews[i], "{each} {if each == "paper" { "#fefefe" } else { "#111111" }}")
     }
   }
 
   // One edit changes nearly every value, and takes a name away.
-  ask(edit clients[3], "SET base {name(0)} #222222; RENAME paper page; FORGET paper", "OK")
+  ask(edit editor, "SET base {name(0)} #222222; RENAME paper page; FORGET paper", "OK")
   for i, _ in requests {
-    expect_line(edit clients[i], "PATCH {if i == 0 { token_count } else { token_count + 1 }}")
-    for each in sorted_chain() { expect_line(edit clients[i], "{each} #222222") }
-    if i > 0 { expect_line(edit clients[i], "page #fefefe") }
-    expect_line(edit clients[i], "paper unset")
+    expect_line(edit previews[i], "PATCH {if i == 0 { token_count } else { token_count + 1 }}")
+    for each in sorted_chain() { expect_line(edit previews[i], "{each} #222222") }
+    if i > 0 { expect_line(edit previews[i], "page #fefefe") }
+    expect_line(edit previews[i], "paper unset")
   }
 }
 
@@ -128,10 +114,7 @@ fn read_listing(edit reader: Connection) {
   expect_line(edit reader, "paper #ffffff base #ffffff")
 }
 
-fn edit_among_listings(port: net.Port) {
-  var sockets = List<net.Conn>()
-  for _ in 0..=reader_count { sockets.push(net.connect("127.0.0.1", port)) }
-  var clients = sockets.map(socket => listener.wrap_outgoing(socket.id(), 60s))
+fn edit_among_listings(edit clients: [Connection]) {
   for edit reader in clients[1..] { reader.send("SHOW t99\n") }
 
   tasks.each(edit clients, (index, client) => {
@@ -174,19 +157,13 @@ fn refuse_a_long_cycle(edit editor: Connection, edit reader: Connection) {
 
 const max_connections = 128  // Each is allowed 1 MB, out of half of the memory.
 
-fn fill_with_previews(port: net.Port) {
-  var sockets = List<net.Conn>(), previews = List<Connection>()
-  for i in 0..max_connections {
-    sockets.push(net.connect("127.0.0.1", port))
-    var preview = listener.wrap_outgoing(sockets[i].id(), 60s)
+fn fill_with_previews(edit previews: [Connection]) {
+  for edit preview in previews {
     ask(edit preview, "WATCH base paper", "OK 1")
     expect_line(edit preview, "paper #ffffff")
-    previews.push(preview)
   }
 
-  socket = net.connect("127.0.0.1", port)
-  var latecomer = listener.wrap_outgoing(socket.id(), 60s)
-  ask(edit latecomer, "SET base paper #eee", "ERR busy the server has no room for this connection")
+  with_client(latecomer => ask(edit latecomer, "SET base paper #eee", busy))
 
   // Nobody lost their place, and the latecomer's edit wasn't made.
   ask(edit previews[0], "SET base paper #fefefe", "OK")
@@ -197,28 +174,28 @@ fn fill_with_previews(port: net.Port) {
 }
 
 fn main() {
-  port = settings.port("PORT") else panic("PORT isn't set")
-  with_server(port, [], () => edit_under_load(port))
-  with_server(port, [], () => {
-    socket = net.connect("127.0.0.1", port)
-    var preview = listener.wrap_outgoing(socket.id(), 60s)
-    watch_everything(edit preview, "t99", "#123456")
+  with_server(() => with_clients(1 + preview_count, clients => {
+    edit_under_load(edit clients[0], edit clients[1..])
+  }))
+
+  with_server(() => with_client(preview => watch_everything(edit preview, "t99", "#123456")))
+  with_server("256M", () => {
+    with_clients(1 + reader_count, clients => edit_among_listings(edit clients))
   })
 
-  little_memory = memory("256M")
-  with_server(port, [little_memory], () => edit_among_listings(port))
-  with_server(port, [little_memory], () => {
-    with_clients(port, 2, clients => refuse_a_long_cycle(edit clients[0], edit clients[1]))
+  with_server("256M", () => {
+    with_clients(2, clients => refuse_a_long_cycle(edit clients[0], edit clients[1]))
   })
 
-  with_server(port, [little_memory], () => fill_with_previews(port))
-  with_server(port, [little_memory], () => combine_themes(port))
-  with_server(port, [little_memory], () => watch_by_patterns(port))
-  for limit in [little_memory, memory("160M")] {
-    with_server(
-      port,
-      [limit],
-      () => with_clients(port, reader_count, clients => pipe_in_a_crowd(edit clients)),
-    )
-  }
+  with_server("256M", () => {
+    with_clients(max_connections, previews => fill_with_previews(edit previews))
+  })
+
+  with_server("256M", () => with_client(editor => combine_themes(edit editor)))
+  with_server("256M", () => {
+    with_clients(4, clients => watch_by_patterns(edit clients[0], edit clients[1..]))
+  })
+
+  with_server("256M", () => with_clients(reader_count, clients => pipe_in_a_crowd(edit clients)))
+  with_server("160M", () => with_clients(reader_count, clients => pipe_in_a_crowd(edit clients)))
 }

@@ -1,12 +1,8 @@
 // Reads listings slowly, beside clients that have stopped, while the server has memory to spare.
-import net
-import settings
 import tasks
 import server/listener { Connection }
-import ./client {
-  apply, ask, expect_bytes, expect_line, expect_text, fix_buffer_size, listing, memory,
-  with_clients, with_server,
-}
+import ./client { apply, ask, expect_bytes, expect_line, expect_text, listing }
+import ./server { with_client, with_crowd, with_server }
 
 const parts = List.filled_by(4_998, i => "component.article-card.part{i + 1}.border-color.hover")
 const blend = "blend(palette.brand.primary, palette.surface.default, 50%)"
@@ -47,30 +43,21 @@ fn read_late(edit reader: Connection) {
   expect_open(edit reader)
 }
 
-fn with_stalled<E>(port: net.Port, limit: Setting, count: Size, scenario: fn() fails E) {
-  with_server(port, [memory(limit)], () => with_clients(port, count, stalled => {
-    for edit client in stalled {
-      fix_buffer_size(client)
-      client.send("SHOW base\n")
-    }
-
-    _ = tasks.sleep(1s)
-    scenario()
-  }))
+fn stall(edit clients: [Connection]) {
+  for edit client in clients { client.send("SHOW base\n") }
+  _ = tasks.sleep(1s)
 }
 
 fn main() {
-  port = settings.port("PORT") else panic("PORT isn't set")
-  with_server(port, [memory("256M")], () => {
-    with_clients(port, 1, clients => build_site(edit clients[0]))
+  with_server("256M", () => with_client(editor => build_site(edit editor)))
+  with_crowd("256M", 1, crowd => {
+    stall(edit crowd)
+    with_client(reader => read_steadily(edit reader))
   })
 
-  with_stalled(port, "256M", 1, () => {
-    with_clients(port, 1, clients => read_steadily(edit clients[0]))
-  })
-
-  with_stalled(port, "1G", 30, () => {
-    with_clients(port, 1, clients => read_steadily(edit clients[0]))
-    with_clients(port, 1, clients => read_late(edit clients[0]))
+  with_crowd("1G", 30, crowd => {
+    stall(edit crowd)
+    with_client(reader => read_steadily(edit reader))
+    with_client(reader => read_late(edit reader))
   })
 }

@@ -1,15 +1,11 @@
 // A client may pause in any listing that began with under an eighth of the memory in use, whatever
 // the others do before or after.
-import net
 import random
-import settings
 import tasks
 import server/listener { Connection }
-import ./client {
-  apply, ask, expect_bytes, expect_text, fix_buffer_size, memory, read_message, with_clients,
-  with_server,
-}
+import ./client { apply, ask, expect_bytes, expect_text, read_message }
 import ./largest_site { name }
+import ./server { with_clients, with_crowd }
 
 const pause = 12s  // This is longer than a client has when memory is short.
 const requests: List<Text> = ["SHOW base", "CLASHES both", "PAIRS", "FORMER"]
@@ -54,10 +50,10 @@ fn pause_in_a_crowd(edit readers: [Connection], edit latecomers: [Connection]) {
 }
 
 // The reader asks while previews are using the memory, but they've gone by the time of its turn.
-fn pause_after_waiting(port: net.Port, edit reader: Connection, edit ahead: [Connection]) {
+fn pause_after_waiting(edit reader: Connection, edit ahead: [Connection]) {
   reader.send("PAIRS\n")
   reply = read_message(edit reader)
-  with_clients(port, 40, previews => {
+  with_clients(40, previews => {
     for edit preview in previews { ask(edit preview, "WATCH base *", "OK 14996") }
     for edit client in ahead { client.send("PAIRS\n") }
     _ = tasks.sleep(200ms)
@@ -69,24 +65,9 @@ fn pause_after_waiting(port: net.Port, edit reader: Connection, edit ahead: [Con
   expect_text(edit reader, reply)
 }
 
-fn with_crowd<E>(
-  port: net.Port,
-  limit: Setting,
-  count: Size,
-  scenario: fn(edit List<Connection>) fails E,
-) {
-  with_server(port, [memory(limit)], () => with_clients(port, count, clients => {
-    for client in clients { fix_buffer_size(client) }
-    scenario(edit clients)
-  }))
-}
-
 fn main() {
-  port = settings.port("PORT") else panic("PORT isn't set")
-  with_crowd(port, "256M", 1, clients => build_site(edit clients[0]))
-  with_crowd(port, "256M", 120, clients => pause_in_a_crowd(edit clients[..14], edit clients[14..]))
-  with_crowd(port, "1G", 300, clients => pause_in_a_crowd(edit clients[..90], edit clients[90..]))
-  with_crowd(port, "256M", 21, clients => {
-    pause_after_waiting(port, edit clients[0], edit clients[1..])
-  })
+  with_crowd("256M", 1, clients => build_site(edit clients[0]))
+  with_crowd("256M", 120, clients => pause_in_a_crowd(edit clients[..14], edit clients[14..]))
+  with_crowd("1G", 300, clients => pause_in_a_crowd(edit clients[..90], edit clients[90..]))
+  with_crowd("256M", 21, clients => { pause_after_waiting(edit clients[0], edit clients[1..]) })
 }

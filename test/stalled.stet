@@ -1,5 +1,4 @@
 // Has some or all of a full house of the largest previews stop reading their patches.
-import settings
 import server/listener { Connection }
 import ./full_house { expect_patches, preview_count, save_site, watch_plain_names, with_full_house }
 
@@ -9,9 +8,8 @@ fn stall_on_patches(edit editor: Connection, edit previews: [Connection], stalle
 }
 
 fn main() {
-  port = settings.port("PORT") else panic("PORT isn't set")
-  save_site(port)
+  save_site()
   for count in [200, preview_count] {
-    with_full_house(port, (editor, previews) => stall_on_patches(edit editor, edit previews, count))
+    with_full_house((editor, previews) => stall_on_patches(edit editor, edit previews, count))
   }
 }

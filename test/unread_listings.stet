@@ -1,17 +1,14 @@
 // Lets listings take all the memory that they can while the server is empty, and then fills it with
 // previews. The edits and patches still have to fit in the 1 GB that README.md asks for.
 import io
-import net
-import settings
 import tasks
 import server/listener { Connection }
-import ./client {
-  ask, expect_text, fix_buffer_size, memory, read_message, with_clients, with_server,
-}
+import ./client { ask, expect_text, read_message }
 import ./full_house {
   chain, expect_patches, preview_count, save_site, watch_plain_names, with_full_house,
 }
 import ./largest_site { add_colors, add_pairs_and_themes, formula, name }
+import ./server { with_clients, with_crowd }
 
 // Reads just enough to keep hold of each listing. The server is free to drop these clients.
 fn dawdle(edit clients: [Connection]) {
@@ -40,11 +37,10 @@ fn read_all_at_once(edit clients: [Connection]) {
 }
 
 // The listings begin while the site is small, when there's the most memory to spare.
-fn grow_the_site(port: net.Port, edit editor: Connection, edit previews: [Connection]) {
+fn grow_the_site(edit editor: Connection, edit previews: [Connection]) {
   add_colors(edit editor)
   add_former_names(edit editor)
-  with_clients(port, preview_count - previews.size, listers => {
-    for client in listers { fix_buffer_size(client) }
+  with_clients(preview_count - previews.size, :fixed, listers => {
     read_all_at_once(edit listers)
     for edit client in listers { client.send("FORMER\n") }
 
@@ -65,17 +61,13 @@ fn grow_the_site(port: net.Port, edit editor: Connection, edit previews: [Connec
 }
 
 fn main() {
-  port = settings.port("PORT") else panic("PORT isn't set")
-  save_site(port)
-  with_full_house(port, (editor, clients) => {
+  save_site()
+  with_full_house((editor, clients) => {
     for edit client in clients[..30] { client.send("SHOW t99\n") }
     watch_plain_names(edit clients[30..])
     expect_patches(edit editor, edit clients[230..], 3)
   })
 
   io.remove_tree("data")
-  with_server(port, [memory("1G")], () => with_clients(port, 466, clients => {
-    for client in clients { fix_buffer_size(client) }
-    grow_the_site(port, edit clients[0], edit clients[1..])
-  }))
+  with_crowd("1G", 466, clients => grow_the_site(edit clients[0], edit clients[1..]))
 }
