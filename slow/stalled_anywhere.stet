@@ -2,7 +2,8 @@
 import random
 import server/listener { Connection }
 import ../test/client { read_message }
-import ../test/full_house { chain, expect_patches, save_site, theme_of, with_full_house }
+import ../test/full_house { expect_patches, save_largest_site, with_full_house }
+import ../test/largest_site { chain, theme_of }
 
 const reader_count = 20
 
@@ -49,7 +50,7 @@ fn stall_on(edit editor: Connection, edit clients: [Connection], choices: [Text]
 }
 
 fn main() {
-  save_site()
+  save_largest_site()
   for choices in requests.map(request => copy [request][..]) + [requests] {
     Log.line("stalling on {choices.map(request => request.first_bytes(12))}")
     with_full_house((editor, clients) => stall_on(edit editor, edit clients, choices))

@@ -27,9 +27,9 @@ pub fn ask(edit client: Connection, request: Str, expected: Str) {
   expect_line(edit client, expected)
 }
 
-pub fn apply(edit editor: Connection, steps: [Text]) {
-  steps_per_line = 250  // This many of the longest steps fit in a line.
-  for batch in steps.chunks(steps_per_line) { ask(edit editor, batch.join(";"), "OK") }
+// Joins the steps into edits, which have to be accepted. 250 of the longest steps fit in a line.
+pub fn apply(edit editor: Connection, steps: [Text], steps_per_edit: Size = 250) {
+  for batch in steps.chunks(steps_per_edit) { ask(edit editor, batch.join(";"), "OK") }
 }
 
 pub fn listing(heading: Str, lines: [Text]) -> Text {

@@ -2,7 +2,7 @@
 import random
 import tasks
 import server/listener { Connection }
-import ./client { ask, busy, expect_closed, expect_line, expect_text, read_line }
+import ./client { apply, ask, busy, expect_closed, expect_line, expect_text, read_line }
 import ./server { with_client, with_clients, with_server }
 
 // Sends an edit on a new connection, and returns whether it was made.
@@ -17,11 +17,8 @@ fn try_edit(line: Str) -> Bool {
   })
 }
 
-fn build_site(edit editor: Connection) {
-  for steps in List.filled_by(5_000, i => "SIZE s{i} 1px").chunks(1_000) {
-    ask(edit editor, steps.join(";"), "OK")
-  }
-
+fn add_sizes_and_themes(edit editor: Connection) {
+  apply(edit editor, List.filled_by(5_000, i => "SIZE s{i} 1px"), steps_per_edit: 1_000)
   themes = List.filled_by(98, i => "THEME t{i + 2} t{i + 1}")
   ask(edit editor, "THEME t1 base;{themes.join(";")}", "OK")
 }
@@ -44,7 +41,7 @@ fn replace_a_value(edit editor: Connection) {
 
 fn edit_alone() {
   (was_set, was_removed) = with_server("64M", () => {
-    with_client(editor => build_site(edit editor))
+    with_client(editor => add_sizes_and_themes(edit editor))
     (try_edit("SET base s0 2px"), try_edit("REMOVE-THEME t99"))
   })
 

@@ -4,7 +4,7 @@ import io
 import tasks
 import server/listener { Connection }
 import ./client { apply, ask, expect_bytes, expect_closed, expect_line, expect_text, listing }
-import ./server { with_client, with_clients, with_server }
+import ./server { with_clients, with_editor, with_server }
 
 fn pipe_each_kind(edit editor: Connection, edit client: Connection) {
   ask(edit editor, "COLOR text #111; THEME dark base", "OK")
@@ -16,8 +16,6 @@ fn pipe_each_kind(edit editor: Connection, edit client: Connection) {
 
 const memories: List<Setting> = ["256M", "64M"]
 const names = List.filled_by(4_999, i => "s{i}")
-
-fn build_site(edit editor: Connection) { apply(edit editor, names.map(name => "SIZE {name} 2px")) }
 
 fn show_and_set(edit clients: [Connection]) {
   for edit client in clients {
@@ -38,7 +36,7 @@ fn main() {
   })
 
   io.remove_tree("data")
-  with_server(() => with_client(editor => build_site(edit editor)))
+  with_editor(editor => apply(edit editor, names.map(name => "SIZE {name} 2px")))
   for memory in memories {
     with_server(memory, () => with_clients(30, clients => show_and_set(edit clients)))
   }

@@ -4,9 +4,11 @@
 import random
 import tasks
 import server/listener { Connection }
-import ./client { ask, busy, expect_line, expect_text, read_line, read_message }
-import ./largest_site { build_site, expect_chain, name, token_count, watch_everything }
-import ./server { with_client, with_clients, with_server }
+import ./client { ask, busy, expect_line, expect_text, listing, read_line, read_message }
+import ./largest_site {
+  add_largest_site, chain, chain_lines, name, recolor_chain, token_count, watch_chain,
+}
+import ./server { with_client, with_clients, with_editor, with_server }
 
 const preview_count = 100
 
@@ -14,17 +16,10 @@ const preview_count = 100
 
 fn edit_under_load(edit editor: Connection, edit previews: [Connection]) {
   add_dense_themes(edit editor)
-  build_site(edit editor)
+  add_largest_site(edit editor)
 
-  for i, edit preview in previews {
-    watch_everything(edit preview, if i == 0 { "base" } else { "t{i}" }, "#000000")
-  }
-
-  ask(edit editor, "SET base {name(0)} #123456", "OK")
-  for edit preview in previews {
-    expect_line(edit preview, "PATCH {token_count - 1}")
-    expect_chain(edit preview, "#123456")
-  }
+  watch_chain(edit previews)
+  recolor_chain(edit editor, edit previews, "#123456")
 
   editor.send("SET base {name(0)} {name(token_count - 2)}\n")
   if not read_line(edit editor).starts_with("ERR cycle base: ") { panic("a cycle wasn't refused") }
@@ -75,32 +70,29 @@ fn combine_themes(edit editor: Connection) {
 
 // ## Patterns
 
-fn sorted_chain() -> List<Text> { List.filled_by(token_count - 1, name).sorted() }
-
 // The first preview has as many of the longest patterns as it may, the second repeats the
 // widest, and the third has one of each length.
 fn watch_by_patterns(edit editor: Connection, edit previews: [Connection]) {
-  names = sorted_chain() + ["paper"]
+  names = chain.sorted() + ["paper"]
   requests = [
     names.map(each => "{each}*").join(" "),
     List.filled(5_000, "*").join(" "),
     List.filled_by(65, i => "{name(0)[..64 - i]}*").join(" "),
   ]
 
+  reply = listing("OK", chain_lines("#111111").sorted() + ["paper #fefefe"])
   for i, words in requests {
-    ask(edit previews[i], "WATCH t99 {words}", "OK {token_count}")
-    for each in names {
-      expect_line(edit previews[i], "{each} {if each == "paper" { "#fefefe" } else { "#111111" }}")
-    }
+    previews[i].send("WATCH t99 {words}\n")
+    expect_text(edit previews[i], reply)
   }
 
-  // One edit changes nearly every value, and takes a name away.
+  // One edit changes nearly every value, and takes a name away. The first preview doesn't cover
+  // page.
   ask(edit editor, "SET base {name(0)} #222222; RENAME paper page; FORGET paper", "OK")
-  for i, _ in requests {
-    expect_line(edit previews[i], "PATCH {if i == 0 { token_count } else { token_count + 1 }}")
-    for each in sorted_chain() { expect_line(edit previews[i], "{each} #222222") }
-    if i > 0 { expect_line(edit previews[i], "page #fefefe") }
-    expect_line(edit previews[i], "paper unset")
+  for i, edit preview in previews {
+    page: List<Text> = if i == 0 { [] } else { ["page #fefefe"] }
+    patch = listing("PATCH", chain_lines("#222222").sorted() + page + ["paper unset"])
+    expect_text(edit preview, patch)
   }
 }
 
@@ -178,7 +170,7 @@ fn main() {
     edit_under_load(edit clients[0], edit clients[1..])
   }))
 
-  with_server(() => with_client(preview => watch_everything(edit preview, "t99", "#123456")))
+  with_server(() => with_clients(preview_count, previews => watch_chain(edit previews, "#123456")))
   with_server("256M", () => {
     with_clients(1 + reader_count, clients => edit_among_listings(edit clients))
   })
@@ -191,7 +183,7 @@ fn main() {
     with_clients(max_connections, previews => fill_with_previews(edit previews))
   })
 
-  with_server("256M", () => with_client(editor => combine_themes(edit editor)))
+  with_editor("256M", editor => combine_themes(edit editor))
   with_server("256M", () => {
     with_clients(4, clients => watch_by_patterns(edit clients[0], edit clients[1..]))
   })

@@ -53,6 +53,11 @@ pub fn with_client<R, E>(scenario: fn(edit Connection) -> R fails E) -> R {
   with_clients(1, clients => scenario(edit clients[0]))
 }
 
+// Starts a server for one client, as to build a site that later servers open.
+pub fn with_editor<E>(memory: Setting? = none, scenario: fn(edit Connection) fails E) {
+  with_server(memory, () => with_client(editor => scenario(edit editor)))
+}
+
 // Starts a server for clients that may stop reading.
 pub fn with_crowd<E>(memory: Setting, count: Size, scenario: fn(edit List<Connection>) fails E) {
   with_server(memory, () => with_clients(count, :fixed, clients => scenario(edit clients)))

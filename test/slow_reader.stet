@@ -2,12 +2,12 @@
 import tasks
 import server/listener { Connection }
 import ./client { apply, ask, expect_bytes, expect_line, expect_text, listing }
-import ./server { with_client, with_crowd, with_server }
+import ./server { with_client, with_crowd, with_editor }
 
 const parts = List.filled_by(4_998, i => "component.article-card.part{i + 1}.border-color.hover")
 const blend = "blend(palette.brand.primary, palette.surface.default, 50%)"
 
-fn build_site(edit editor: Connection) {
+fn add_card_colors(edit editor: Connection) {
   ask(edit editor, "COLOR palette.brand.primary #036; COLOR palette.surface.default #fff", "OK")
   apply(edit editor, parts.map(name => "COLOR {name} {blend}"))
 }
@@ -49,7 +49,7 @@ fn stall(edit clients: [Connection]) {
 }
 
 fn main() {
-  with_server("256M", () => with_client(editor => build_site(edit editor)))
+  with_editor("256M", editor => add_card_colors(edit editor))
   with_crowd("256M", 1, crowd => {
     stall(edit crowd)
     with_client(reader => read_steadily(edit reader))

@@ -5,13 +5,13 @@ import tasks
 import server/listener { Connection }
 import ./client { apply, ask, expect_bytes, expect_text, read_message }
 import ./largest_site { name }
-import ./server { with_clients, with_crowd }
+import ./server { with_clients, with_crowd, with_editor }
 
 const pause = 12s  // This is longer than a client has when memory is short.
 const requests: List<Text> = ["SHOW base", "CLASHES both", "PAIRS", "FORMER"]
 
 // Each of those listings comes to between 0.6 and 1.3 MB.
-fn build_site(edit editor: Connection) {
+fn fill_the_listings(edit editor: Connection) {
   (paper, ink, left, right) = (name(0), name(1), name(2), name(3))
   ask(edit editor, "COLOR {paper} #fff; COLOR {ink} #000", "OK")
   ask(edit editor, "THEME {left} base; THEME {right} base; THEME both {left} {right}", "OK")
@@ -66,7 +66,7 @@ fn pause_after_waiting(edit reader: Connection, edit ahead: [Connection]) {
 }
 
 fn main() {
-  with_crowd("256M", 1, clients => build_site(edit clients[0]))
+  with_editor("256M", editor => fill_the_listings(edit editor))
   with_crowd("256M", 120, clients => pause_in_a_crowd(edit clients[..14], edit clients[14..]))
   with_crowd("1G", 300, clients => pause_in_a_crowd(edit clients[..90], edit clients[90..]))
   with_crowd("256M", 21, clients => { pause_after_waiting(edit clients[0], edit clients[1..]) })

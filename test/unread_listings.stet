@@ -3,11 +3,9 @@
 import io
 import tasks
 import server/listener { Connection }
-import ./client { ask, expect_text, read_message }
-import ./full_house {
-  chain, expect_patches, preview_count, save_site, watch_plain_names, with_full_house,
-}
-import ./largest_site { add_colors, add_pairs_and_themes, formula, name }
+import ./client { apply, ask, expect_text, read_message }
+import ./full_house { expect_patches, preview_count, save_largest_site, with_full_house }
+import ./largest_site { add_colors, add_pairs_and_themes, chain, definition, name, watch_chain }
 import ./server { with_clients, with_crowd }
 
 // Reads just enough to keep hold of each listing. The server is free to drop these clients.
@@ -22,7 +20,7 @@ fn dawdle(edit clients: [Connection]) {
 fn add_former_names(edit editor: Connection) {
   for round in 1..=16 {
     steps = List.filled_by(chain.size, i => "RENAME {name(i)} {name(round * 10_000 + i)}")
-    for batch in steps.chunks(1_000) { ask(edit editor, batch.join(";"), "OK") }
+    apply(edit editor, steps, steps_per_edit: 1_000)
   }
 }
 
@@ -48,11 +46,11 @@ fn grow_the_site(edit editor: Connection, edit previews: [Connection]) {
       edit listers,
       () => {
         add_pairs_and_themes(edit editor)
-        watch_plain_names(edit previews)
+        watch_chain(edit previews)
         expect_patches(edit editor, edit previews[..20], 3)
 
         // An edit needs the most room when its steps are long, and spread over the site.
-        steps = List.filled_by(350, i => "SET t1 {name(14 * i + 1)} {formula(14 * i + 1)}")
+        steps = List.filled_by(350, i => "SET t1 {definition(14 * i + 1)}")
         for _ in 0..3 { ask(edit editor, steps.join(";"), "OK") }
       },
       lent => dawdle(edit lent),
@@ -61,10 +59,10 @@ fn grow_the_site(edit editor: Connection, edit previews: [Connection]) {
 }
 
 fn main() {
-  save_site()
+  save_largest_site()
   with_full_house((editor, clients) => {
     for edit client in clients[..30] { client.send("SHOW t99\n") }
-    watch_plain_names(edit clients[30..])
+    watch_chain(edit clients[30..])
     expect_patches(edit editor, edit clients[230..], 3)
   })
 
