@@ -1,6 +1,12 @@
-// Runs the built server over real sockets, with every quota full, and then restarts it, also with
-// little memory. It starts in an empty folder, with the program's path in PROGRAM and a free port
-// in PORT.
+// Runs the built server on the largest site, over real sockets:
+// - It fills every quota, and gives 99 themes eight parents each.
+// - It patches 100 previews of every name, and previews that have the costliest patterns.
+// - With little memory, it edits among large listings, has a cycle cut short, fills every
+//   connection, and pipes in every listing from a crowd.
+//
+// The site is saved twice, before and after its themes are combined. Each stage begins by restoring
+// one of those, so none depends on another's edits.
+import io
 import random
 import tasks
 import server/listener { Connection }
@@ -10,33 +16,43 @@ import ./largest_site {
 }
 import ./server { with_client, with_clients, with_editor, with_server }
 
-const preview_count = 100
+// ## The two sites
 
-// ## The largest site
+// `plain` is as `add_largest_site` leaves it, and `combined` has had `combine_themes` too.
+type Site = plain | combined
 
-fn edit_under_load(edit editor: Connection, edit previews: [Connection]) {
-  add_dense_themes(edit editor)
-  add_largest_site(edit editor)
-
-  watch_chain(edit previews)
-  recolor_chain(edit editor, edit previews, "#123456")
-
-  editor.send("SET base {name(0)} {name(token_count - 2)}\n")
-  if not read_line(edit editor).starts_with("ERR cycle base: ") { panic("a cycle wasn't refused") }
-
-  ask(edit editor, "SHOW t99", "OK {token_count}")
-  for _ in 0..token_count { _ = read_line(edit editor) }
-  ask(edit editor, "WATCH base{" a".repeat(5_001)}", "ERR full a watch can have 5000 words")
+fn Site.folder(self) -> Path {
+  if self is :plain { "plain" } else { "combined" }
 }
 
-// ## Several parents
+fn keep_as(site: Site) { io.rename("data", site.folder()) }
+
+fn restore(site: Site) {
+  io.remove_tree("data")
+  io.make_folders("data")
+  for file in io.list_names(site.folder()) { io.copy_file("{site.folder()}/{file}", "data/{file}") }
+}
+
+fn save_sites() {
+  with_editor(editor => {
+    time_dense_themes(edit editor)
+    add_largest_site(edit editor)
+  })
+
+  keep_as(:plain)
+
+  restore(:plain)
+  with_editor("256M", editor => combine_themes(edit editor))
+  keep_as(:combined)
+}
 
 // The eight themes before this one, or as many as there are, oldest first.
 fn parents_of(theme: Int) -> Text {
   List.filled_by(theme - 1, i => "t{i + 1}").last_items(8).join(" ")
 }
 
-fn add_dense_themes(edit editor: Connection) {
+// This needs an empty site, and leaves it empty.
+fn time_dense_themes(edit editor: Connection) {
   steps = List.filled_by(98, i => "THEME t{i + 2} {parents_of(i + 2)}")
   start = Clock.monotonic()
   ask(edit editor, "THEME t1 base;{steps.join(";")}", "OK")
@@ -68,126 +84,142 @@ fn combine_themes(edit editor: Connection) {
   for line in clashes.sorted() { expect_line(edit editor, line) }
 }
 
-// ## Patterns
+// ## Previews
 
-// The first preview has as many of the longest patterns as it may, the second repeats the
-// widest, and the third has one of each length.
-fn watch_by_patterns(edit editor: Connection, edit previews: [Connection]) {
-  names = chain.sorted() + ["paper"]
+const preview_count = 100
+const circular_edit = "SET base {chain[0]} {chain[chain.size - 1]}"
+
+fn patch_many_previews() {
+  restore(:plain)
+  with_server(() => with_clients(preview_count, previews => with_client(editor => {
+    watch_chain(edit previews)
+    recolor_chain(edit editor, edit previews, "#123456")
+
+    editor.send("{circular_edit}\n")
+    refusal = read_line(edit editor)
+    if not refusal.starts_with("ERR cycle base: ") { panic("a cycle wasn't refused") }
+
+    editor.send("SHOW t99\n")
+    read_values(edit editor)
+    ask(edit editor, "WATCH base{" a".repeat(5_001)}", "ERR full a watch can have 5000 words")
+  })))
+
+  with_server(() => with_clients(preview_count, previews => watch_chain(edit previews, "#123456")))
+}
+
+// Reads the reply to a SHOW.
+fn read_values(edit reader: Connection) {
+  expect_line(edit reader, "OK {token_count}")
+  for _ in 1..token_count { _ = read_line(edit reader) }
+  expect_line(edit reader, "paper #ffffff base #ffffff")
+}
+
+// The first preview has as many of the longest patterns as it may, the second repeats the widest,
+// and the third has one of each length.
+fn watch_by_patterns() {
   requests = [
-    names.map(each => "{each}*").join(" "),
+    (chain.sorted() + ["paper"]).map(each => "{each}*").join(" "),
     List.filled(5_000, "*").join(" "),
     List.filled_by(65, i => "{name(0)[..64 - i]}*").join(" "),
   ]
 
-  reply = listing("OK", chain_lines("#111111").sorted() + ["paper #fefefe"])
-  for i, words in requests {
-    previews[i].send("WATCH t99 {words}\n")
-    expect_text(edit previews[i], reply)
-  }
+  restore(:combined)
+  with_server("256M", () => with_clients(requests.size, previews => with_client(editor => {
+    reply = listing("OK", chain_lines("#000000").sorted() + ["paper #ffffff"])
+    for i, edit preview in previews {
+      preview.send("WATCH t99 {requests[i]}\n")
+      expect_text(edit preview, reply)
+    }
 
-  // One edit changes nearly every value, and takes a name away. The first preview doesn't cover
-  // page.
-  ask(edit editor, "SET base {name(0)} #222222; RENAME paper page; FORGET paper", "OK")
-  for i, edit preview in previews {
-    page: List<Text> = if i == 0 { [] } else { ["page #fefefe"] }
-    patch = listing("PATCH", chain_lines("#222222").sorted() + page + ["paper unset"])
-    expect_text(edit preview, patch)
-  }
+    // One edit changes nearly every value, and takes a name away.
+    ask(edit editor, "SET base {name(0)} #222222; RENAME paper page; FORGET paper", "OK")
+    for i, edit preview in previews {
+      page: List<Text> = if i == 0 { [] } else { ["page #ffffff"] }  // The first doesn't cover it.
+      patch = listing("PATCH", chain_lines("#222222").sorted() + page + ["paper unset"])
+      expect_text(edit preview, patch)
+    }
+  })))
 }
 
 // ## Little memory
 
 const reader_count = 30  // Their listings of the largest site come to 200 MB.
 
-fn read_listing(edit reader: Connection) {
-  expect_line(edit reader, "OK {token_count}")
-  for _ in 1..token_count { _ = read_line(edit reader) }
-  expect_line(edit reader, "paper #ffffff base #ffffff")
+fn edit_among_listings() {
+  restore(:plain)
+  with_server("256M", () => with_clients(1 + reader_count, clients => {
+    for edit reader in clients[1..] { reader.send("SHOW t99\n") }
+    tasks.each(edit clients, (index, client) => {
+      if index > 0 { return read_values(edit client) }
+      ask(edit client, "SET base {name(0)} #111111", "OK")
+    })
+  }))
+
+  with_server("256M", () => with_clients(1, previews => watch_chain(edit previews, "#111111")))
 }
 
-fn edit_among_listings(edit clients: [Connection]) {
-  for edit reader in clients[1..] { reader.send("SHOW t99\n") }
+fn refuse_a_long_cycle() {
+  restore(:plain)
+  with_server("256M", () => with_client(editor => with_client(reader => {
+    editor.send("{circular_edit}\n")
+    whole = read_line(edit editor)
+    if not whole.ends_with(" -> {name(0)}") { panic("a cycle was cut, though there was room") }
 
-  tasks.each(edit clients, (index, client) => {
-    if index > 0 { return read_listing(edit client) }
-    ask(edit client, "SET base {name(0)} #111111", "OK")
-  })
-}
-
-// Each client asks for every listing in some order, and may close its sending side. It has to get
-// the same replies as a client that's alone.
-fn pipe_in_a_crowd(edit clients: [Connection]) {
-  requests = ["SHOW t99", "ORDER t99", "CLASHES t99", "THEMES", "PAIRS", "FORMER"]
-  replies = requests.map(request => {
-    clients[0].send("{request}\n")
-    read_message(edit clients[0])
-  })
-
-  tasks.each(edit clients, (index, client) => {
-    var rng = random.new(index), order = List.filled_by(requests.size, i => i)
-    rng.shuffle(edit order)
-    for i in order { client.send("{requests[i]}\n") }
-    if rng.below(3) > 0 { Net.shutdown(client.socket) }
-    for i in order { expect_text(edit client, replies[i]) }
-  })
-}
-
-fn refuse_a_long_cycle(edit editor: Connection, edit reader: Connection) {
-  request = "SET base {name(0)} {name(token_count - 2)}\n"
-  editor.send(request)
-  whole = read_line(edit editor)
-  if not whole.ends_with(" -> {name(0)}") { panic("a cycle was cut short, though there was room") }
-
-  ask(edit reader, "SHOW t99", "OK {token_count}")  // It leaves the rest unread.
-  ask(
-    edit editor,
-    request.trim_end(),
-    "{whole.split_text(" -> ").list()[..14].join(" -> ")} -> ...",
-  )
+    ask(edit reader, "SHOW t99", "OK {token_count}")  // It leaves the rest unread.
+    first_names = whole.split_text(" -> ").list()[..14].join(" -> ")
+    ask(edit editor, circular_edit, "{first_names} -> ...")
+  })))
 }
 
 const max_connections = 128  // Each is allowed 1 MB, out of half of the memory.
 
-fn fill_with_previews(edit previews: [Connection]) {
-  for edit preview in previews {
-    ask(edit preview, "WATCH base paper", "OK 1")
-    expect_line(edit preview, "paper #ffffff")
-  }
+fn watch_paper(edit preview: Connection, color: Str) {
+  preview.send("WATCH base paper\n")
+  expect_text(edit preview, "OK 1\npaper {color}\n")
+}
 
-  with_client(latecomer => ask(edit latecomer, "SET base paper #eee", busy))
+fn fill_every_connection() {
+  restore(:plain)
+  with_server("256M", () => with_clients(max_connections, previews => {
+    for edit preview in previews { watch_paper(edit preview, "#ffffff") }
+    with_client(latecomer => ask(edit latecomer, "SET base paper #eee", busy))
 
-  // Nobody lost their place, and the latecomer's edit wasn't made.
-  ask(edit previews[0], "SET base paper #fefefe", "OK")
-  for edit preview in previews {
-    expect_line(edit preview, "PATCH 1")
-    expect_line(edit preview, "paper #fefefe")
-  }
+    // Nobody lost their place, and the latecomer's edit wasn't made.
+    ask(edit previews[0], "SET base paper #fefefe", "OK")
+    for edit preview in previews { expect_text(edit preview, "PATCH 1\npaper #fefefe\n") }
+  }))
+
+  with_server("256M", () => with_client(preview => watch_paper(edit preview, "#fefefe")))
+}
+
+// Each client asks for every listing in some order, and may close its sending side. It has to get
+// the same replies as a client that's alone.
+fn pipe_in_a_crowd(memory: Setting) {
+  restore(:combined)
+  with_server(memory, () => with_clients(reader_count, clients => {
+    requests = ["SHOW t99", "ORDER t99", "CLASHES t99", "THEMES", "PAIRS", "FORMER"]
+    replies = requests.map(request => {
+      clients[0].send("{request}\n")
+      read_message(edit clients[0])
+    })
+
+    tasks.each(edit clients, (index, client) => {
+      var rng = random.new(index), order = List.filled_by(requests.size, i => i)
+      rng.shuffle(edit order)
+      for i in order { client.send("{requests[i]}\n") }
+      if rng.below(3) > 0 { Net.shutdown(client.socket) }
+      for i in order { expect_text(edit client, replies[i]) }
+    })
+  }))
 }
 
 fn main() {
-  with_server(() => with_clients(1 + preview_count, clients => {
-    edit_under_load(edit clients[0], edit clients[1..])
-  }))
-
-  with_server(() => with_clients(preview_count, previews => watch_chain(edit previews, "#123456")))
-  with_server("256M", () => {
-    with_clients(1 + reader_count, clients => edit_among_listings(edit clients))
-  })
-
-  with_server("256M", () => {
-    with_clients(2, clients => refuse_a_long_cycle(edit clients[0], edit clients[1]))
-  })
-
-  with_server("256M", () => {
-    with_clients(max_connections, previews => fill_with_previews(edit previews))
-  })
-
-  with_editor("256M", editor => combine_themes(edit editor))
-  with_server("256M", () => {
-    with_clients(4, clients => watch_by_patterns(edit clients[0], edit clients[1..]))
-  })
-
-  with_server("256M", () => with_clients(reader_count, clients => pipe_in_a_crowd(edit clients)))
-  with_server("160M", () => with_clients(reader_count, clients => pipe_in_a_crowd(edit clients)))
+  save_sites()
+  patch_many_previews()
+  watch_by_patterns()
+  edit_among_listings()
+  refuse_a_long_cycle()
+  fill_every_connection()
+  pipe_in_a_crowd("256M")
+  pipe_in_a_crowd("160M")
 }
