@@ -1,14 +1,20 @@
 // Lets a test speak the protocol to a plain State, with no disk or network.
 import ./protocol
 import ./queries
+import ./reply
 import ./state { State }
 
-// Returns the reply. As in the server, a refused edit's draft is discarded.
+// Returns the reply, without its last line ending.
 pub fn send(edit state: State, line: Str) -> Text {
+  answer(edit state, line).strip_suffix("\n") else panic("a reply is whole lines")
+}
+
+// As in the server, a refused edit's draft is discarded.
+fn answer(edit state: State, line: Str) -> Text {
   var draft = copy state
-  reply = respond(edit draft, line) catch refusal { return refusal.line() }
+  text = respond(edit draft, line) catch refusal { return reply.refused(refusal) }
   state = draft
-  reply
+  text
 }
 
 fn respond(edit state: State, line: Str) -> Text {
@@ -17,7 +23,7 @@ fn respond(edit state: State, line: Str) -> Text {
     :watch(_, _) => panic("a preview needs a connection")
     :change(steps) => {
       state.apply(steps)
-      "OK"
+      reply.ok
     }
   }
 }

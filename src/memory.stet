@@ -4,11 +4,13 @@ import runtime
 import tasks
 import server/listener
 import server/slots
-import ./refusal { Refusal }
+import ./refusal { busy, Refusal }
+import ./reply
 
-pub fn say_busy(socket: net.Conn) {
-  _ = Net.write(socket, "ERR busy the server has no room for this connection\n")
-}
+// This is written out in advance, since there may be no memory to write it when it's needed.
+const busy_reply = reply.refused(busy)
+
+pub fn say_busy(socket: net.Conn) { _ = Net.write(socket, busy_reply) }
 
 // A task that runs out of memory is stopped, and then only its cleanups run.
 unique type OwedReply { socket: net.ConnId } cleanup hang_up_busy(socket)
@@ -55,11 +57,11 @@ fn send_if_room<E>(size: Size, send: fn() fails E) -> Bool {
 pub fn send_refusal(edit connection: listener.Connection, take refusal: Refusal) {
   size = refusal.detail.size
   if size > max_small_size {
-    if send_if_room(2 * size, () => connection.send("{refusal.line()}\n")) { return }
+    if send_if_room(2 * size, () => connection.send(reply.refused(refusal))) { return }
     refusal.detail = "{refusal.detail.first_bytes(1_000).cut_last('>').0}> ..."
   }
 
-  connection.send("{refusal.line()}\n")
+  connection.send(reply.refused(refusal))
 }
 
 pub fn send_listing(
@@ -67,7 +69,7 @@ pub fn send_listing(
   max_size: Size,
   build: concurrent fn() -> Text fails Refusal,
 ) {
-  if max_size <= max_small_size { return connection.send("{build()}\n") }
+  if max_size <= max_small_size { return connection.send(build()) }
   if send_if_room(max_size, () => connection.send(build_when_room(build))) { return }
   if not has_memory_to_spare() and send_in_turn(edit connection, build) { return }
   send_within_share(edit connection, build)
@@ -119,14 +121,14 @@ fn begin_listing(build: concurrent fn() -> Text fails Refusal) -> Listing {
 
 // A client that has taken more than the system's buffers hold is reading, so it may pause longer.
 fn Listing.send(self, edit connection: listener.Connection) {
-  reply = @reply.bytes
-  if not @is_hurried { return connection.send(reply) }
+  bytes = @reply.bytes
+  if not @is_hurried { return connection.send(bytes) }
 
-  start = reply.first_items(512 << 10)
+  start = bytes.first_items(512 << 10)
   connection.write_timeout = 2s
   connection.send(start)
   connection.write_timeout = 8s
-  connection.send(reply[start.size..])
+  connection.send(bytes[start.size..])
   connection.write_timeout = none
 }
 
@@ -134,7 +136,7 @@ fn Listing.send(self, edit connection: listener.Connection) {
 fn build_when_room(build: concurrent fn() -> Text fails Refusal) -> Text {
   deadline = Clock.monotonic() + max_wait_for_room
   loop {
-    return tasks.isolated(() => "{build()}\n") catch tasks.StopReport(stop) {
+    return tasks.isolated(() => build()) catch tasks.StopReport(stop) {
       if stop.reason is not :memory { fail listener.EndReason.aborted }
       if Clock.monotonic() > deadline or tasks.sleep(500ms) is not :woke {
         fail listener.EndReason.full

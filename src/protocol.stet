@@ -1,4 +1,4 @@
-// Parses a line into a request, and frames a reply. README.md lists the commands.
+// Parses a line into a request. README.md lists the commands.
 import ./contrast
 import ./expression { Expression }
 import ./name { Name, Prefix }
@@ -133,10 +133,3 @@ fn parse_minimum(word: Str) -> contrast.Minimum {
 }
 
 fn parse_expression(words: [Str]) -> Expression<Name> { expression.parse(words.join(" ")) }
-
-// A heading with a count, and then that many lines.
-pub fn listing(heading: Str, lines: [Text]) -> Text {
-  var reply = "{heading} {lines.size}"
-  for line in lines { reply.add("\n{line}") }
-  reply
-}

@@ -2,6 +2,7 @@
 import ./expression
 import ./name { Name }
 import ./protocol { Query }
+import ./reply
 import ./state { State }
 
 // The longest lines, rounded up. SHOW's has a definition, with up to 17 names in it, and THEMES's
@@ -35,7 +36,7 @@ pub fn run(state: State, query: Query) -> Text {
     :former_names => former_names(state)
   }
 
-  protocol.listing("OK", lines)
+  reply.listing(lines)
 }
 
 fn show(state: State, theme_name: Name) -> List<Text> {

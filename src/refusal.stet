@@ -1,7 +1,7 @@
-// Why a request was refused. README.md explains each reason.
+// Every reason that a reply can give after `ERR`. README.md explains each.
 
 pub type Reason =
-  | unknown
+  // The request itself is at fault.
   | syntax
   | missing
   | exists
@@ -11,9 +11,18 @@ pub type Reason =
   | kind
   | range
   | full
+  // The edit couldn't be saved. `unsure` is the only refusal after which it may have been made.
+  | unsaved
+  | unsure
+  // The connection is closed after these.
+  | unknown
+  | long
+  | busy
 
 pub data Refusal { reason: Reason, detail: Text }
 
 pub fn Refusal.new(reason: Reason, detail: Str) -> Refusal { Refusal { reason, detail } }
 
-pub fn Refusal.line(self) -> Text { "ERR {@reason.name} {@detail}" }
+pub const unsaved = Refusal(:unsaved, "the edit wasn't saved")
+pub const unsure = Refusal(:unsure, "the edit may or may not have been saved")
+pub const busy = Refusal(:busy, "the server has no room for this connection")

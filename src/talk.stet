@@ -8,11 +8,12 @@ import ./memory { busy_if_stopped }
 import ./preview { Preview }
 import ./protocol { Request, Step }
 import ./queries
-import ./refusal { Refusal }
+import ./refusal { Refusal, unsaved, unsure }
+import ./reply
 import ./state { database }
 
 const max_line_size = 512 << 10  // This is enough for as many words as a WATCH may have.
-const piece_size = 15_000
+const line_too_long = Refusal(:long, "a line can have {max_line_size} bytes")
 
 pub const options: listener.Options = listener.Options {
   idle_timeout: 1h,  // A person may be typing the commands.
@@ -33,7 +34,7 @@ pub fn handle_connection(edit connection: listener.Connection) {
     connection.mark_idle()  // A shutdown doesn't wait for a connection that is between requests.
     answer_next_request(edit connection, edit watching) catch Refusal(refusal) {
       // The client may be speaking another protocol, so its later lines mustn't run as commands.
-      if refusal.reason is :unknown { return connection.send("{refusal.line()}\n") }
+      if refusal.reason is :unknown { return connection.send(reply.refused(refusal)) }
       memory.send_refusal(edit connection, refusal)
     }
   }
@@ -42,34 +43,13 @@ pub fn handle_connection(edit connection: listener.Connection) {
 fn send_news(edit connection: listener.Connection, edit watching: Preview?) {
   edit current = watching else return
   patch = current.catch_up(database.state()) catch _ {
-    connection.send("GONE {current.theme}\n")
+    connection.send(reply.gone(current.theme))
     watching = none
     return
   }
 
-  if not patch.is_empty() {
-    send_lines(edit connection, "PATCH", patch.size, i => current.line(patch[i]))
-  }
-}
-
-// Writes a piece at a time, so that a client that stops reading has only one piece in memory.
-fn send_lines(
-  edit connection: listener.Connection,
-  heading: Str,
-  count: Size,
-  line_at: fn(Size) -> Text,
-) {
-  var piece = "{heading} {count}\n"
-  for i in 0..count {
-    if piece.size >= piece_size {
-      connection.send(piece)
-      piece.clear()
-    }
-
-    piece.add("{line_at(i)}\n")
-  }
-
-  connection.send(piece)
+  if patch.is_empty() { return }
+  reply.write_lines("PATCH", patch.size, i => current.line(patch[i]), text => connection.send(text))
 }
 
 // Returns none if there may be news for the preview before a whole line has arrived.
@@ -94,7 +74,10 @@ fn answer_next_request(edit connection: listener.Connection, edit watching: Prev
   socket = connection.socket
   request = busy_if_stopped(socket, () => read_request(edit connection, watching)) else return
   match take request {
-    :change(steps) => connection.send("{save(steps)}\n")
+    :change(steps) => {
+      save(steps)
+      connection.send(reply.ok)
+    }
     :query(query) => {
       max_size = queries.max_reply_size(database.state(), query)
       memory.send_listing(edit connection, max_size, () => queries.run(database.state(), query))
@@ -105,17 +88,14 @@ fn answer_next_request(edit connection: listener.Connection, edit watching: Prev
       // These are freed first, since the client may be slow to read the reply.
       _ = take words
       watching = none
-      send_lines(edit connection, "OK", fresh.size(), at => fresh.line(at))
+      reply.write_lines("OK", fresh.size(), at => fresh.line(at), text => connection.send(text))
       watching = fresh
     }
   }
 }
 
-const unsure = "ERR unsure the edit may or may not have been saved"
-
-// Returns the reply. The edit is isolated, so that running out of memory doesn't stop this task
-// too.
-fn save(steps: [Step]) -> Text {
+// The edit is isolated, so that running out of memory doesn't stop this task too.
+fn save(steps: [Step]) {
   tasks.isolated(
     () => database.change(rules.no_caller(), (state, _) => state.apply(steps))
   ) catch e {
@@ -123,25 +103,23 @@ fn save(steps: [Step]) -> Text {
       Refusal(refusal) => fail refusal
       error.Error(failure) => {
         Log.line("can't save an edit: {failure}")
-        if not failure.had_no_effect() { return unsure }
+        if not failure.had_no_effect() { fail unsure }
         if failure.cause is :no_memory { fail listener.EndReason.full }
-        return "ERR unsaved the edit wasn't saved"
+        fail unsaved
       }
       tasks.StopReport(stop) => {
         if stop.reason is not :memory { fail listener.EndReason.aborted }
-        if stop.had_side_effect { return unsure }
+        if stop.had_side_effect { fail unsure }
         fail listener.EndReason.full
       }
     }
   }
-
-  "OK"
 }
 
 pub fn send_goodbye(socket: net.Conn, reason: listener.EndReason) {
   match reason {
     :full => memory.say_busy(socket)
-    :too_long => _ = Net.write(socket, "ERR long a line can have {max_line_size} bytes\n")
+    :too_long => _ = Net.write(socket, reply.refused(line_too_long))
     :draining | :idle | :stopped(_) | :closed | :aborted => {}
   }
 }
