@@ -53,15 +53,17 @@ fn send_if_room<E>(size: Size, send: fn() fails E) -> Bool {
   slots.run_when_free_by_size("large replies", size, limit() / 32, 0s, send) is not none
 }
 
-// A cycle can have thousands of names. If it waited its turn, it would hold their memory meanwhile.
-pub fn send_refusal(edit connection: listener.Connection, take refusal: Refusal) {
-  size = refusal.detail.size
+// If a large cycle waited its turn, it would hold its names' memory meanwhile. So it's cut instead.
+pub fn send_cycle(edit connection: listener.Connection, take cycle: Refusal) {
+  require cycle.reason is :cycle
+
+  size = cycle.detail.size
   if size > max_small_size {
-    if send_if_room(2 * size, () => connection.send(reply.refused(refusal))) { return }
-    refusal.detail = "{refusal.detail.first_bytes(1_000).cut_last('>').0}> ..."
+    if send_if_room(2 * size, () => connection.send(reply.refused(cycle))) { return }
+    cycle.abridge_cycle()
   }
 
-  connection.send(reply.refused(refusal))
+  connection.send(reply.refused(cycle))
 }
 
 pub fn send_listing(

@@ -132,7 +132,7 @@ fn dependency_order(tokens: Map<TokenId, Token>, theme: Theme) -> List<u32> {
 
   references.reverse_toposort() catch cycle {
     names = cycle.nodes.map(position => tokens.value_at(position).name)
-    fail theme.refusal(:cycle, "{names.join(" -> ")} -> {names[0]}")
+    fail theme.refusal(:cycle, refusal.write_cycle(names))
   }
 }
 

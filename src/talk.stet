@@ -33,9 +33,15 @@ pub fn handle_connection(edit connection: listener.Connection) {
     connection.flush()
     connection.mark_idle()  // A shutdown doesn't wait for a connection that is between requests.
     answer_next_request(edit connection, edit watching) catch Refusal(refusal) {
+      if refusal.reason is :cycle {
+        memory.send_cycle(edit connection, refusal)
+        continue
+      }
+
+      connection.send(reply.refused(refusal))
+
       // The client may be speaking another protocol, so its later lines mustn't run as commands.
-      if refusal.reason is :unknown { return connection.send(reply.refused(refusal)) }
-      memory.send_refusal(edit connection, refusal)
+      if refusal.reason is :unknown { return }
     }
   }
 }
