@@ -4,6 +4,7 @@ import net
 import tasks
 import server/listener
 import server/rules
+import ./large_reply
 import ./memory { busy_if_stopped }
 import ./preview { Preview }
 import ./protocol { Request, Step }
@@ -34,7 +35,7 @@ pub fn handle_connection(edit connection: listener.Connection) {
     connection.mark_idle()  // A shutdown doesn't wait for a connection that is between requests.
     answer_next_request(edit connection, edit watching) catch Refusal(refusal) {
       if refusal.reason is :cycle {
-        memory.send_cycle(edit connection, refusal)
+        large_reply.send_cycle(edit connection, refusal)
         continue
       }
 
@@ -85,8 +86,8 @@ fn answer_next_request(edit connection: listener.Connection, edit watching: Prev
       connection.send(reply.ok)
     }
     :query(query) => {
-      max_size = queries.max_reply_size(database.state(), query)
-      memory.send_listing(edit connection, max_size, () => queries.run(database.state(), query))
+      size = queries.max_reply_size(database.state(), query)
+      large_reply.send_listing(edit connection, size, () => queries.run(database.state(), query))
     }
     :watch(theme, words) => {
       fresh = busy_if_stopped(socket, () => preview.open(database.state(), theme, words))
