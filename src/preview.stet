@@ -6,16 +6,17 @@ import ./protocol { Word }
 import ./state { State }
 import ./value { Value }
 
-// The positions of the lines to send, which hold until the preview next catches up. A copy of the
-// lines would double what a preview holds while its client isn't reading.
+// The positions in a preview of the lines to send, which hold until it next catches up. A copy of
+// the lines would double what a preview holds while its client isn't reading.
 pub type Patch = List<Size>
 
-// A word's position in the WATCH.
-type Place = u16
+// Which of the WATCH's words is meant, counting from 0.
+type WordIndex = u16
 
+// What the client was last told of one name.
 data Line {
   value: Value? = none,    // A name that no token has is unset, and may get a value later.
-  place: Place,            // Of the first word that covers its name.
+  first_word: WordIndex,   // The first that covers its name. A patch is sorted by this.
   is_plain: Bool = false,  // Whether a word is just its name, so that it stays while it's unset.
 }
 
@@ -28,7 +29,7 @@ spec fn is_plain_in(lines: Lines, name: Name) -> Bool {
   lines.get(name) is some(line) and line.is_plain
 }
 
-// They differ only in their places, and in unset lines that no word names.
+// They differ only in their first words, and in unset lines that no word names.
 spec fn agree(lines: Lines, others: Lines) -> Bool {
   every name: Name {
     value_in(lines, name) == value_in(others, name)
@@ -36,10 +37,10 @@ spec fn agree(lines: Lines, others: Lines) -> Bool {
   }
 }
 
-pub type Preview { pub readonly theme: Name, lines: Lines, patterns: Map<Prefix, Place> }
+pub type Preview { pub readonly theme: Name, lines: Lines, patterns: Map<Prefix, WordIndex> }
   claim every name, line in @lines { line.is_plain or matches(name, @patterns) }
 
-spec fn matches(name: Name, patterns: Map<Prefix, Place>) -> Bool {
+spec fn matches(name: Name, patterns: Map<Prefix, WordIndex>) -> Bool {
   any prefix, _ in patterns { name.starts_with(prefix) }
 }
 
@@ -91,19 +92,19 @@ pub fn open(state: State, theme: Name, words: [Word]) -> Preview {
   }
 
   palette = state.palette(theme)
-  var lines = Lines(), patterns = Map<Prefix, Place>()
+  var lines = Lines(), patterns = Map<Prefix, WordIndex>()
   for done, word in words {
     invariant every name: Name { lines.has(name) == is_listed(name, words[..done], state) }
     invariant every name: Name { is_plain_in(lines, name) == words[..done].has(:name(name)) }
     invariant every prefix: Prefix { patterns.has(prefix) == words[..done].has(:pattern(prefix)) }
 
-    place = u16(done)
+    word_index = u16(done)
     match word {
-      :name(name) => lines.get_or_insert(name, Line { place }).is_plain = true
+      :name(name) => lines.get_or_insert(name, Line { first_word: word_index }).is_plain = true
       :pattern(prefix) if patterns.has(prefix) => {}
       :pattern(prefix) => {
-        patterns[prefix] = place
-        add_lines(edit lines, state, prefix, place)
+        patterns[prefix] = word_index
+        add_lines(edit lines, state, prefix, word_index)
       }
     }
   }
@@ -120,7 +121,7 @@ spec fn is_under(name: Name, prefix: Prefix, state: State) -> Bool {
 
 // Adds an unset line for each name that the pattern covers, unless it has a line already. The names
 // aren't listed first, since the gaps that a list leaves can add half to a connection's memory.
-fn add_lines(edit lines: Lines, state: State, prefix: Prefix, place: Place) {
+fn add_lines(edit lines: Lines, state: State, prefix: Prefix, word_index: WordIndex) {
   claim agree(lines, old lines)
   claim every name: Name {
     lines.has(name) == ((old lines).has(name) or is_under(name, prefix, state))
@@ -132,8 +133,10 @@ fn add_lines(edit lines: Lines, state: State, prefix: Prefix, place: Place) {
         == ((old lines).has(name) or is_under(name, prefix, state))
     }
 
-    edit line = lines.get_or_insert(row.key(), Line { place })
-    line.place = min(line.place, place)  // A later word may have named it before it existed.
+    edit line = lines.get_or_insert(row.key(), Line { first_word: word_index })
+
+    // A later word may have named it before it existed.
+    line.first_word = min(line.first_word, word_index)
   }
 }
 
@@ -189,7 +192,7 @@ pub fn Preview.catch_up(edit self, state: State) -> Patch {
 
   // Forget the names that the last patch said were gone, and find any that have come.
   @lines.retain((_, line) => line.is_plain or line.value is not none)
-  for prefix, place in @patterns {
+  for prefix, word_index in @patterns {
     invariant agree(@lines, old @lines)
     invariant every name: Name {
       if @lines.has(name) { is_plain_in(@lines, name) or matches(name, @patterns) }
@@ -201,13 +204,13 @@ pub fn Preview.catch_up(edit self, state: State) -> Patch {
       }
     }
 
-    add_lines(edit @lines, state, prefix, place)
+    add_lines(edit @lines, state, prefix, word_index)
   }
 
   @lines.shrink_to_fit()
 
   var patch = refresh(edit @lines, state, palette)
-  patch.sort_by(at => (@lines.value_at(at).place, @lines.key_at(at)[..]))
+  patch.sort_by(at => (@lines.value_at(at).first_word, @lines.key_at(at)[..]))
   patch
 }
 

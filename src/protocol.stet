@@ -6,7 +6,7 @@ import ./refusal { Refusal }
 import ./value { Kind }
 
 const max_steps = 1_000
-const max_watched = 5_000
+const max_watch_words = 5_000  // A pattern is one word, however many names it covers.
 const max_parents = 8
 
 pub type ParentNames = List<Name> where 1 <= it.size <= max_parents
@@ -70,13 +70,16 @@ pub fn parse(line: Str) -> Request {
     ["THEMES"] => :query(:themes)
     ["PAIRS"] => :query(:pairs)
     ["FORMER"] => :query(:former_names)
-    ["WATCH", theme, _, ..] => :watch(parse_name(theme), parse_watched(words[2..]))
+    ["WATCH", theme, _, ..] => :watch(parse_name(theme), parse_words(words[2..]))
     else => :change(parse_steps(line))
   }
 }
 
-fn parse_watched(words: [Str]) -> List<Word> {
-  if words.size > max_watched { fail Refusal(:full, "a watch can have {max_watched} words") }
+fn parse_words(words: [Str]) -> List<Word> {
+  if words.size > max_watch_words {
+    fail Refusal(:full, "a watch can have {max_watch_words} words")
+  }
+
   words.map(parse_word)
 }
 

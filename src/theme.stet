@@ -44,9 +44,9 @@ pub spec fn has_parent(hierarchy: Hierarchy, child: Name, parent: Name) -> Bool 
 }
 
 // Some themes, of which each is a child of the next.
-spec data Line { names: List<Name> }
+spec data Lineage { names: List<Name> }
 
-spec fn Line.leads(self, hierarchy: Hierarchy, from: Name, to: Name) -> Bool {
+spec fn Lineage.leads(self, hierarchy: Hierarchy, from: Name, to: Name) -> Bool {
   @names.size >= 2
     and @names[0] == from
     and @names[@names.size - 1] == to
@@ -54,7 +54,7 @@ spec fn Line.leads(self, hierarchy: Hierarchy, from: Name, to: Name) -> Bool {
 }
 
 pub spec fn descends(hierarchy: Hierarchy, descendant: Name, ancestor: Name) -> Bool {
-  any line: Line { line.leads(hierarchy, descendant, ancestor) }
+  any lineage: Lineage { lineage.leads(hierarchy, descendant, ancestor) }
 }
 
 pub spec fn is_acyclic(hierarchy: Hierarchy) -> Bool {

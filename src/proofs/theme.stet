@@ -27,23 +27,23 @@ proof fn parents_first_is_acyclic(hierarchy: Hierarchy, names: [Name]) {
   claim is_acyclic(hierarchy)
 
   prove every name: Name {
-    every line: Line {
-      if line.leads(hierarchy, name, name) { false }
+    every lineage: Lineage {
+      if lineage.leads(hierarchy, name, name) { false }
     }
   } by {
-    line_goes_back(hierarchy, names, line.names, line.names.size - 1)
+    lineage_goes_back(hierarchy, names, lineage.names, lineage.names.size - 1)
   }
 }
 
-proof fn line_goes_back(hierarchy: Hierarchy, names: [Name], line: [Name], end: Int) {
-  require is_parents_first(hierarchy, names) and 1 <= end < line.size
-  require every i in 1..line.size { has_parent(hierarchy, line[i - 1], line[i]) }
-  claim names.find(line[end]) is some(ancestor)
-    and names.find(line[0]) is some(descendant)
+proof fn lineage_goes_back(hierarchy: Hierarchy, names: [Name], lineage: [Name], end: Int) {
+  require is_parents_first(hierarchy, names) and 1 <= end < lineage.size
+  require every i in 1..lineage.size { has_parent(hierarchy, lineage[i - 1], lineage[i]) }
+  claim names.find(lineage[end]) is some(ancestor)
+    and names.find(lineage[0]) is some(descendant)
     and ancestor < descendant
   decreases end
 
-  if end > 1 { line_goes_back(hierarchy, names, line, end - 1) }
+  if end > 1 { lineage_goes_back(hierarchy, names, lineage, end - 1) }
 }
 
 // Dropping themes can't make a cycle, and nor can adding one that has no children.
@@ -58,8 +58,8 @@ pub proof fn stays_acyclic(before: Hierarchy, after: Hierarchy) {
   claim is_acyclic(after)
 
   prove every name: Name {
-    every line: Line {
-      if line.leads(after, name, name) { line.leads(before, name, name) }
+    every lineage: Lineage {
+      if lineage.leads(after, name, name) { lineage.leads(before, name, name) }
     }
   }
 }
@@ -164,28 +164,28 @@ pub proof fn ancestors_come_later(
     and order.find(ancestor) is some(later)
     and earlier < later
 
-  prove every line: Line {
-    if line.leads(hierarchy, descendant, ancestor) {
+  prove every lineage: Lineage {
+    if lineage.leads(hierarchy, descendant, ancestor) {
       order.find(descendant) is some(earlier)
         and order.find(ancestor) is some(later)
         and earlier < later
     }
   } by {
-    line_goes_on(hierarchy, order, line.names, line.names.size - 1)
+    lineage_goes_on(hierarchy, order, lineage.names, lineage.names.size - 1)
   }
 }
 
-proof fn line_goes_on(hierarchy: Hierarchy, order: [Name], line: [Name], end: Int) {
+proof fn lineage_goes_on(hierarchy: Hierarchy, order: [Name], lineage: [Name], end: Int) {
   require has_no_repeats(order) and is_children_first(hierarchy, order)
-  require 1 <= end < line.size and order.has(line[0])
-  require every i in 1..line.size { has_parent(hierarchy, line[i - 1], line[i]) }
-  claim order.find(line[0]) is some(earlier)
-    and order.find(line[end]) is some(later)
+  require 1 <= end < lineage.size and order.has(lineage[0])
+  require every i in 1..lineage.size { has_parent(hierarchy, lineage[i - 1], lineage[i]) }
+  claim order.find(lineage[0]) is some(earlier)
+    and order.find(lineage[end]) is some(later)
     and earlier < later
   decreases end
 
-  if end > 1 { line_goes_on(hierarchy, order, line, end - 1) }
-  parent_comes_later(hierarchy, order, line[end - 1], line[end])
+  if end > 1 { lineage_goes_on(hierarchy, order, lineage, end - 1) }
+  parent_comes_later(hierarchy, order, lineage[end - 1], lineage[end])
 }
 
 pub proof fn descends_from_base(hierarchy: Hierarchy, order: [Name], name: Name) {
@@ -198,10 +198,10 @@ pub proof fn descends_from_base(hierarchy: Hierarchy, order: [Name], name: Name)
     parent = hierarchy[name].names[0]
     parent_comes_later(hierarchy, order, name, parent)
     descends_from_base(hierarchy, order, parent)
-    prove parent != base or Line { names: [name, base] }.leads(hierarchy, name, base)
-    prove every line: Line {
-      if line.leads(hierarchy, parent, base) {
-        Line { names: [name] + line.names }.leads(hierarchy, name, base)
+    prove parent != base or Lineage { names: [name, base] }.leads(hierarchy, name, base)
+    prove every lineage: Lineage {
+      if lineage.leads(hierarchy, parent, base) {
+        Lineage { names: [name] + lineage.names }.leads(hierarchy, name, base)
       }
     }
   }
