@@ -1,5 +1,8 @@
 // What one preview has been sent, and what it has to be sent next. A patch is the difference from
 // the current state, and not a replay of edits, so a slow preview skips ahead and needs no queue.
+// The terms in the claims are defined in proofs/preview.stet.
+part proofs/preview
+
 import ./name { Name, Prefix }
 import ./palette { Palette }
 import ./protocol { Word }
@@ -22,62 +25,16 @@ data Line {
 
 type Lines = Map<Name, Line>
 
-// To a client, a name that has no line is the same as one that's unset.
-spec fn value_in(lines: Lines, name: Name) -> Value? { (try lines.get(name)).value }
+// Each pattern, and the first word that was that pattern.
+type Patterns = Map<Prefix, WordIndex>
 
-spec fn is_plain_in(lines: Lines, name: Name) -> Bool {
-  lines.get(name) is some(line) and line.is_plain
-}
-
-// They differ only in their first words, and in unset lines that no word names.
-spec fn agree(lines: Lines, others: Lines) -> Bool {
-  every name: Name {
-    value_in(lines, name) == value_in(others, name)
-      and is_plain_in(lines, name) == is_plain_in(others, name)
-  }
-}
-
-pub type Preview { pub readonly theme: Name, lines: Lines, patterns: Map<Prefix, WordIndex> }
+pub type Preview { pub readonly theme: Name, lines: Lines, patterns: Patterns }
   claim every name, line in @lines { line.is_plain or matches(name, @patterns) }
-
-spec fn matches(name: Name, patterns: Map<Prefix, WordIndex>) -> Bool {
-  any prefix, _ in patterns { name.starts_with(prefix) }
-}
-
-pub spec fn Preview.covers(self, name: Name) -> Bool {
-  is_plain_in(@lines, name) or matches(name, @patterns)
-}
-
-pub spec fn Preview.follows(self, words: [Word]) -> Bool {
-  every name: Name { @covers(name) == words.any(word => word.covers(name)) }
-}
-
-pub spec fn Preview.showing(self, name: Name) -> Value? { value_in(@lines, name) }
 
 pub fn Preview.size(self) -> Size { @lines.size }
 
 pub fn Preview.line(self, at: Size) -> Text {
   "{@lines.key_at(at)} {@lines.value_at(at).value?.css() else "unset"}"
-}
-
-pub spec fn Preview.is_current(self, state: State) -> Bool {
-  every name: Name {
-    if @covers(name) { @showing(name) == state.resolved(@theme, name) }
-  }
-}
-
-pub spec fn Preview.is_stale(self, name: Name, state: State) -> Bool {
-  @covers(name) and @showing(name) != state.resolved(@theme, name)
-}
-
-pub spec fn Preview.sends(self, patch: Patch, name: Name) -> Bool {
-  @lines.position(name) is some(at) and patch.has(at)
-}
-
-// A plain name always has a line in a fresh preview. One that a pattern covers has to exist.
-pub spec fn is_listed(name: Name, words: [Word], state: State) -> Bool {
-  words.has(:name(name))
-    or (state.sheet.ids.row(name) is not none and words.any(word => word.covers(name)))
 }
 
 // Fails if there's no such theme, as do the methods.
@@ -92,11 +49,9 @@ pub fn open(state: State, theme: Name, words: [Word]) -> Preview {
   }
 
   palette = state.palette(theme)
-  var lines = Lines(), patterns = Map<Prefix, WordIndex>()
+  var lines = Lines(), patterns = Patterns()
   for done, word in words {
-    invariant every name: Name { lines.has(name) == is_listed(name, words[..done], state) }
-    invariant every name: Name { is_plain_in(lines, name) == words[..done].has(:name(name)) }
-    invariant every prefix: Prefix { patterns.has(prefix) == words[..done].has(:pattern(prefix)) }
+    invariant stand_for(lines, patterns, words[..done], state)
 
     word_index = u16(done)
     match word {
@@ -115,9 +70,47 @@ pub fn open(state: State, theme: Name, words: [Word]) -> Preview {
   Preview { theme, lines, patterns }
 }
 
-spec fn is_under(name: Name, prefix: Prefix, state: State) -> Bool {
-  state.sheet.ids.row(name) is not none and name.starts_with(prefix)
+// Returns the patch to send, and counts it as sent.
+pub fn Preview.catch_up(edit self, state: State) -> Patch {
+  claim succeeds == state.has_palette(@theme)
+  claim if succeeds { @is_current(state) and result.all(at => at < @size()) }
+  claim if succeeds {
+    every name: Name { @sends(result, name) == (old self).is_stale(name, state) }
+  }
+
+  // No name is sent twice, however many words cover it.
+  claim if succeeds { result.all_distinct(at => @lines.key_at(at)) }
+
+  claim @theme == old @theme and every name: Name { @covers(name) == (old self).covers(name) }
+
+  palette = state.palette(@theme)
+  if @patterns.is_empty() { return refresh(edit @lines, state, palette) }
+
+  // Forget the names that the last patch said were gone, and find any that have come.
+  @lines.retain((_, line) => line.is_plain or line.value is not none)
+  for prefix, word_index in @patterns {
+    invariant agree(@lines, old @lines) and are_all_covered(@lines, @patterns)
+    invariant every done, _ in @patterns { _rest.has(done) or has_all_under(@lines, done, state) }
+
+    add_lines(edit @lines, state, prefix, word_index)
+  }
+
+  @lines.shrink_to_fit()
+
+  var patch = refresh(edit @lines, state, palette)
+  patch.sort_by(at => (@lines.value_at(at).first_word, @lines.key_at(at)[..]))
+  patch
 }
+
+pub fn Preview.has_news(self, state: State) -> Bool {
+  claim result == not (state.has_palette(@theme) and @is_current(state))
+
+  palette = state.palette(@theme) catch _ { return true }  // Its theme is gone.
+  @lines.any((name, line) => line.value != state.look_up(palette, name))
+    or @patterns.any((prefix, _) => @lacks_a_line(state, palette, prefix))
+}
+
+// ## Helpers
 
 // Adds an unset line for each name that the pattern covers, unless it has a line already. The names
 // aren't listed first, since the gaps that a list leaves can add half to a connection's memory.
@@ -174,54 +167,6 @@ fn refresh(edit lines: Lines, state: State, palette: Palette) -> List<Size> {
   changed
 }
 
-// Returns the patch to send, and counts it as sent.
-pub fn Preview.catch_up(edit self, state: State) -> Patch {
-  claim succeeds == state.has_palette(@theme)
-  claim if succeeds { @is_current(state) and result.all(at => at < @size()) }
-  claim if succeeds {
-    every name: Name { @sends(result, name) == (old self).is_stale(name, state) }
-  }
-
-  // No name is sent twice, however many words cover it.
-  claim if succeeds { result.all_distinct(at => @lines.key_at(at)) }
-
-  claim @theme == old @theme and every name: Name { @covers(name) == (old self).covers(name) }
-
-  palette = state.palette(@theme)
-  if @patterns.is_empty() { return refresh(edit @lines, state, palette) }
-
-  // Forget the names that the last patch said were gone, and find any that have come.
-  @lines.retain((_, line) => line.is_plain or line.value is not none)
-  for prefix, word_index in @patterns {
-    invariant agree(@lines, old @lines)
-    invariant every name: Name {
-      if @lines.has(name) { is_plain_in(@lines, name) or matches(name, @patterns) }
-    }
-
-    invariant every done, _ in @patterns {
-      _rest.has(done) or every name: Name {
-        if is_under(name, done, state) { @lines.has(name) }
-      }
-    }
-
-    add_lines(edit @lines, state, prefix, word_index)
-  }
-
-  @lines.shrink_to_fit()
-
-  var patch = refresh(edit @lines, state, palette)
-  patch.sort_by(at => (@lines.value_at(at).first_word, @lines.key_at(at)[..]))
-  patch
-}
-
-pub fn Preview.has_news(self, state: State) -> Bool {
-  claim result == not (state.has_palette(@theme) and @is_current(state))
-
-  palette = state.palette(@theme) catch _ { return true }  // Its theme is gone.
-  @lines.any((name, line) => line.value != state.look_up(palette, name))
-    or @patterns.any((prefix, _) => @lacks_a_line(state, palette, prefix))
-}
-
 fn Preview.lacks_a_line(self, state: State, palette: Palette, prefix: Prefix) -> Bool {
   claim result == any name: Name {
     name.starts_with(prefix) and not @lines.has(name) and state.look_up(palette, name) is not none
@@ -232,32 +177,4 @@ fn Preview.lacks_a_line(self, state: State, palette: Palette, prefix: Prefix) ->
   }
 
   false
-}
-
-// `catch_up` in a form that a claim can call.
-fn caught_up(take preview: Preview, state: State) -> (Preview, Patch) {
-  patch = preview.catch_up(state)
-  (preview, patch)
-}
-
-// **Patches.** A client that applies a patch to what it was showing has what a fresh preview has.
-// There always is one, since `open` and `catch_up` both fail just when the theme is missing.
-pub proof fn patched_matches_fresh(preview: Preview, words: [Word], state: State, name: Name) {
-  require preview.follows(words)
-
-  claim if caught_up(preview, state) returns (next, patch)
-      and open(state, preview.theme, words) returns fresh {
-    fresh.showing(name)
-      == if next.sends(patch, name) { next.showing(name) } else { preview.showing(name) }
-  }
-}
-
-// **Only what was asked for.** Neither the reply nor any patch has a name that no word covers.
-pub proof fn sends_only_covered(preview: Preview, words: [Word], state: State, name: Name) {
-  require not words.any(word => word.covers(name))
-
-  claim if open(state, preview.theme, words) returns fresh { not fresh.lines.has(name) }
-  claim if preview.follows(words) and caught_up(preview, state) returns (next, patch) {
-    not next.sends(patch, name)
-  }
 }
