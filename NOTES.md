@@ -44,9 +44,6 @@ None.
 - A preview that falls behind gets one patch for several edits, and none for a value that changed and changed back.
 - If a preview's theme is removed and added again in one edit, or while the preview is behind, it follows the new theme and isn't sent `GONE`.
 
-### Connections and memory
-- A client is still served after it has closed its sending side, even if a listing has to wait its turn, so that a file of requests can be piped in. A last line that has no line ending is dropped with no reply, since it may have been cut off.
-- A connection is closed after an hour's silence unless it's watching, if a line takes over 30 seconds to arrive, or if it reads nothing that it's sent for a minute.
-- A large listing is answered `busy` if there's still no room for it 30 seconds into its turn, or if the server shuts down first.
-- The memory in use is all that counts against the server's limit, including other clients' unread listings, but not the one that's beginning.
-- While large replies that haven't been read could fill a 32nd of the memory, a cycle of over 64 KB may be cut to its first names and `...`.
+### Connections
+- A client is still served after it has closed its sending side, even if a listing has to wait its turn, so that a file of requests can be piped in.
+- A last line that has no line ending is dropped with no reply, since it may have been cut off.
