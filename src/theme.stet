@@ -168,6 +168,7 @@ pub fn linearize(hierarchy: Hierarchy) -> Map<Name, Theme> {
   for done, name in names {
     invariant every each: Name { themes.has(each) == names[..done].has(each) }
 
+    // `inherit` needs this of the orders so far.
     prove every _, each in themes { has_no_repeats(each.order) }
     theme = inherit(name, hierarchy[name].names, themes)
     spec before = themes
